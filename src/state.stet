@@ -1,0 +1,45 @@
+// The stored data, and the rules that it follows. Rows are kept in memory, and each change is
+// synced to a log on disk before its response is sent.
+import server/saved_state { Tx }
+import server/store
+import ./room { Room }
+
+pub data RoomIndexes { facilitator: store.Index<Text> }
+
+pub RoomIndexes is store.Indexes<Text, Room> {
+  fn add_keys(edit self, _id: Text, room: Room) { @facilitator.add(room.facilitator) }
+}
+
+pub type State { pub rooms: store.Table<Text, Room, store.InMemory, RoomIndexes> = store.Table() }
+pub State is store.Tables
+
+pub const database = saved_state.Database<State>.new()
+
+// Deletes the games that a removed member ran. The library calls it as that member.
+pub fn State.remove_member(edit self, edit tx: Tx, _member_id: Str) {
+  State { rooms: _ } = self  // A new table won't compile until it's listed here.
+  for id in @rooms.all_with_key(it => it.facilitator, tx.user_id).keys() { @rooms.remove(id) }
+}
+
+pub State is saved_state.Stored {
+  keeps_members = true
+
+  // This runs after every change. If a rule is broken, nothing is saved.
+  fn rules(before: State, after: State, edit tx: Tx) {
+    State { rooms } = after  // A new table won't compile until it's listed here.
+
+    own_games = rooms.all_new_values(before.rooms, room => room.facilitator, id => id == tx.user_id)
+    tx.guard_rule("a game's facilitator is whoever created it", own_games)
+
+    within_quota = rooms.all_new_values(
+      before.rooms,
+      room => room.facilitator,
+      id => rooms.count_by(it => it.facilitator, id) <= 50,
+    )
+    tx.guard_rule(
+      "a member runs at most 50 games",
+      within_quota,
+      message: "You have 50 games already. Delete one first.",
+    )
+  }
+}

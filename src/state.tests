@@ -1,0 +1,35 @@
+// These tests break each rule in `State.rules` on purpose. The routes never do, so nothing else
+// would notice if a rule were weakened or removed.
+import ./village { Setup }
+
+fn new_room(facilitator: Str) -> Room { Room(facilitator, Setup { name: "Dryford" }.village()) }
+
+// Returns whether the rules let `user_id` make this edit, when Fay runs the game "g".
+fn is_allowed(user_id: Str, make_edit: fn(edit State)) -> Bool {
+  var before = State {}
+  before.rooms.insert("g", new_room("fay"))
+  var after = copy before, tx = saved_state.fake_tx(user_id, Moment.epoch())
+  make_edit(edit after)
+  saved_state.run_rules(before, after, edit tx)
+  tx.broken_rule is none
+}
+
+test "a game's facilitator is whoever created it" {
+  expect is_allowed("bo", state => state.rooms.insert("h", new_room("bo")))
+  expect not is_allowed("bo", state => state.rooms.insert("h", new_room("fay")))
+}
+
+test "a member runs at most 50 games" {
+  expect is_allowed("fay", state => for i in 1..50 { state.rooms.insert("{i}", new_room("fay")) })
+  expect not is_allowed(
+    "fay",
+    state => for i in 1..51 { state.rooms.insert("{i}", new_room("fay")) },
+  )
+}
+
+test "a removed member's games are deleted, and nobody else's are" {
+  var state = State {}, tx = saved_state.fake_tx("fay", Moment.epoch())
+  for name in ["fay", "bo"] { state.rooms.insert(name, new_room(name)) }
+  state.remove_member(edit tx, "fay")
+  expect state.rooms.all().keys() == ["bo"]
+}
