@@ -1,0 +1,115 @@
+// The shape of the canal, and what each reach does to the water in it. All of this is public.
+// Reach number n ends at the gate of farm number n.
+import server/store
+import ./village { max_farms, Farm, ReachHours, Seepage, Village }
+
+// The liters that pass a point in one hour.
+pub type Flow = Int where 0 <= it <= 1_000_000
+
+// 0 is a clean reach, and 100 is one that's choked.
+pub type Silt = Int where 0 <= it <= 100
+
+const capacity_per_farm = 6_000
+
+// The liters that wet a reach's bed each hour, however little is flowing. So a trickle never gets
+// to the tail, and a short, strong release wastes less than a long, weak one.
+const wetting_liters = 60
+
+pub data Reach {
+  upstream: Size?,   // The reach that feeds this one, or none for the dam.
+  hours_above: Int,  // How long water takes from the dam to the start of this reach.
+  hours: ReachHours,
+  seepage: Seepage,
+  capacity: Flow,
+  // At a fork, the branches take their water in order. Each takes `part / whole` of what the
+  // earlier ones left, which gives each a share by the number of farms that it serves.
+  part: Int,
+  whole: Int,
+} where 0 <= hours_above <= 6 * max_farms, 1 <= part <= whole <= 1 << 32
+
+// How long water takes from the dam to the gate at the end of this reach.
+pub fn Reach.travel_hours(self) -> Int { @hours_above + @hours }
+
+pub fn Reach.share_of(self, waiting: Flow) -> Flow {
+  claim result <= waiting
+
+  waiting * @part / @whole
+}
+
+// The part of `inflow` that stays within the banks. A choked reach holds half as much.
+pub fn Reach.holds(self, inflow: Flow, silt: Silt) -> Flow {
+  claim result <= inflow
+
+  min(inflow, @capacity * (200 - silt) / 200)
+}
+
+// What's left of some water after an hour in this reach. Silt slows it, so that more seeps away.
+pub fn Reach.after_an_hour(self, water: Flow, silt: Silt) -> Flow {
+  claim result <= water
+
+  max(water * (1_000 - @seepage - silt / 4) / 1_000 - wetting_liters, 0)
+}
+
+pub type Layout { pub readonly reaches: List<Reach> }
+  // A reach starts where the one that feeds it ends.
+  claim every at, reach in @reaches {
+    match reach.upstream {
+      none => reach.hours_above == 0
+      some(above) => above < at and reach.hours_above == @reaches[above].travel_hours()
+    }
+  }
+
+pub Layout is store.Row, Equal
+
+pub fn Layout.new(village: Village) -> Layout {
+  // The canal is the one that the facilitator described.
+  claim result.reaches.size == village.farms.size
+  claim every at, reach in result.reaches {
+    reach.hours == village.farms[at].hours
+      and (reach.upstream is none) == (village.farms[at].below is none)
+      and if reach.upstream is some(above) { village.farms[at].below == village.farms[above].name }
+  }
+
+  farms = village.farms
+  served = farms_served(farms)
+  var reaches = List<Reach>()
+  for at, farm in farms {
+    upstream = position_above(farms, at)
+    reaches.push(Reach {
+      upstream,
+      hours_above: if upstream is some(above) { reaches[above].travel_hours() } else { 0 },
+      hours: farm.hours,
+      seepage: farm.seepage,
+      capacity: capacity_per_farm * farms.size,
+      part: served[at],
+      whole: served_from(farms, served, at),
+    })
+  }
+
+  Layout { reaches }
+}
+
+fn position_above(farms: [Farm], at: Size) -> Size? {
+  name = try farms[at].below
+  farms[..at].find_where(farm => farm.name == name) else panic("a farm is below an earlier one")
+}
+
+// For each reach, the number of farms whose water comes through it.
+fn farms_served(farms: [Farm]) -> List<Int> {
+  var served = List.filled(farms.size, 1)
+  for at in reverse 0..farms.size {
+    if position_above(farms, at) is some(above) { served[above] += served[at] }
+  }
+
+  served
+}
+
+// The farms served by reach `first` and by the later branches of the same fork.
+fn served_from(farms: [Farm], served: [Int], first: Size) -> Int {
+  var total = 0
+  for at in first..farms.size {
+    if farms[at].below == farms[first].below { total += served[at] }
+  }
+
+  total
+}

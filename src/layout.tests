@@ -1,0 +1,29 @@
+import ./village { Setup }
+
+fn usual_reaches() -> List<Reach> { Layout(Setup { name: "Dryford" }.village()).reaches }
+
+test "travel time adds up along each branch" {
+  expect usual_reaches().map(reach => reach.travel_hours()) == [2, 5, 8, 13, 9, 15]
+}
+
+test "a fork shares water by the farms on each branch" {
+  farms: List<Farm> = [
+    Farm { name: "a" },
+    Farm { name: "b" },
+    Farm { name: "c" },
+    Farm { name: "b2", below: "b" },
+  ]
+  reaches = Layout(Setup { name: "Three ways", farms }.village()).reaches
+  expect reaches[0].share_of(4_000) == 1_000
+  expect reaches[1].share_of(3_000) == 2_000
+  expect reaches[2].share_of(1_000) == 1_000
+  expect reaches[3].share_of(777) == 777
+}
+
+test "silt narrows a reach and makes it leak more" {
+  reach = usual_reaches()[0]
+  expect reach.holds(50_000, 0) == 36_000 and reach.holds(50_000, 100) == 18_000
+  expect reach.holds(10_000, 100) == 10_000
+  expect reach.after_an_hour(10_000, 0) == 9_820 and reach.after_an_hour(10_000, 100) == 9_570
+  expect reach.after_an_hour(50, 0) == 0
+}
