@@ -1,0 +1,63 @@
+// A week's agreement: when the dam releases water, and when each farm may open its gate.
+import json { Json }
+import ./layout { Flow, Layout }
+import ./village { Name, Village }
+
+pub const hours_per_week = 168
+
+// An hour of the week, counted from 0. A span includes `from` and stops before `to`, so the whole
+// week is from 0 to 168.
+pub type Hour = Int where 0 <= it <= hours_per_week
+
+pub data Release is Json { from: Hour, to: Hour, liters_per_hour: Flow }
+  where from < to, "`from` has to be before `to`"
+
+// The hours are those at the farm's gate, so a turn has to allow for the water's journey.
+pub data Turn is Json { farm: Name, from: Hour, to: Hour }
+  where from < to, "`from` has to be before `to`"
+
+pub data Rotation is Json { releases: List<Release>, turns: List<Turn> }
+  where releases.size <= hours_per_week and turns.size <= 200,
+    "may have up to 168 releases and 200 turns"
+
+// Where releases overlap, the largest applies.
+pub fn Rotation.release_at(self, hour: Hour) -> Flow {
+  var largest: Flow = 0
+  for release in @releases {
+    if release.from <= hour < release.to { largest = max(largest, release.liters_per_hour) }
+  }
+
+  largest
+}
+
+pub fn Rotation.is_turn_of(self, farm: Str, hour: Hour) -> Bool {
+  @turns.any(turn => turn.from <= hour < turn.to and turn.farm == farm)
+}
+
+// The rotation that a village starts with. It spreads the reservoir evenly over the season, and
+// gives each farm, from the head down, a turn that would be an equal share if nothing seeped away.
+// That's what the tail has to argue with.
+pub fn customary(village: Village) -> Rotation {
+  reaches = Layout(village).reaches
+  var turns = List<Turn>()
+  var ends = List<Int>()  // When the last of each farm's share leaves the dam.
+  for at, reach in reaches {
+    start = if reach.upstream is some(above) { ends[above] } else { 0 }
+    hours = (hours_per_week - start) / reach.part
+    ends.push(start + hours)
+    turns.append(turns_from(village.farms[at].name, start + reach.travel_hours(), hours))
+  }
+
+  even_flow = village.reservoir_liters / (village.weeks * hours_per_week)
+  liters_per_hour = min(even_flow, reaches[0].capacity)
+  Rotation { releases: [Release { from: 0, to: hours_per_week, liters_per_hour }], turns }
+}
+
+// A turn that would run past the end of the week goes on at its start.
+fn turns_from(farm: Name, start: Size, hours: Hour) -> List<Turn> {
+  if hours == hours_per_week { return [Turn { farm, from: 0, to: hours_per_week }] }
+  from = start % hours_per_week
+  to = from + hours
+  if to <= hours_per_week { return [Turn { farm, from, to }] }
+  [Turn { farm, from, to: hours_per_week }, Turn { farm, from: 0, to: to - hours_per_week }]
+}
