@@ -1,0 +1,75 @@
+// How the weekly meeting turns secret ballots into decisions.
+import json { Json }
+import ./rotation { Rotation }
+import ./village { max_farms, Name }
+
+pub const gauge_cost = 50
+
+// `author` is a farm, or none for the facilitator.
+pub data Proposal is Json { number: Int, author: Name?, rotation: Rotation }
+
+// `proposal` is a proposal's number, or none to keep the rotation as it is. `gauges` has the farms
+// at whose gates the voter wants a gauge.
+pub data Ballot is Json { proposal: Int? = none, gauges: List<Name> = [] }
+  where gauges.size <= max_farms
+
+pub data ProposalVotes is Json { proposal: Int, votes: Size }
+pub data GaugeVotes is Json { farm: Name, votes: Size }
+
+// What the meeting announces: the counts and the outcome, but not who voted for what.
+pub data Minutes is Json {
+  players: Size,
+  proposal_votes: List<ProposalVotes>,
+  gauge_votes: List<GaugeVotes>,
+  adopted: Int?,
+  gauges_bought: List<Name>,
+}
+
+// `sites` has the farms with no gauge yet. A player who doesn't vote counts as wanting no change.
+pub fn decide(
+  ballots: [Ballot],
+  players: Size,
+  proposals: [Proposal],
+  sites: [Name],
+  fund: Size,
+) -> Minutes {
+  // **The majority decides,** and nothing else does.
+  claim if result.adopted is some(number) {
+    2 * ballots.count(ballot => ballot.proposal == number) > players
+  }
+
+  claim if result.adopted is none {
+    every it in proposals {
+      2 * ballots.count(ballot => ballot.proposal == it.number) <= players
+    }
+  }
+
+  claim every farm in result.gauges_bought {
+    sites.has(farm) and 2 * ballots.count(ballot => ballot.gauges.has(farm)) > players
+  }
+
+  claim gauge_cost * result.gauges_bought.size <= fund
+
+  proposal_votes = proposals.map(it => {
+    ProposalVotes {
+      proposal: it.number,
+      votes: ballots.count(ballot => ballot.proposal == it.number),
+    }
+  })
+
+  gauge_votes = sites.map(farm => {
+    GaugeVotes { farm, votes: ballots.count(ballot => ballot.gauges.has(farm)) }
+  })
+
+  // If the fund can't pay for all that have a majority, the best supported come first.
+  wanted = gauge_votes.filter(it => is_majority(it.votes, players)).sorted_by(it => -it.votes)
+  Minutes {
+    players,
+    adopted: proposal_votes.first_where(it => is_majority(it.votes, players))?.proposal,
+    gauges_bought: wanted.first_items(fund / gauge_cost).map(it => it.farm),
+    proposal_votes,
+    gauge_votes,
+  }
+}
+
+fn is_majority(votes: Size, players: Size) -> Bool { 2 * votes > players }
