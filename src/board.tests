@@ -1,0 +1,63 @@
+import ./helpers { usual_village }
+import ./rotation { Turn }
+import ./village { Setup }
+
+const dry_week = Rotation { releases: [], turns: [] }
+
+fn Board.run_week(edit self) {
+  for _ in 0..hours_per_week { @record_hour([AtGate { arrived: 0, taken: 0 }; 6]) }
+}
+
+test "meetings and watering take turns until the harvest" {
+  var board = Board(Setup { name: "Short", weeks: 2 }.village())
+  for week in 1..=2 {
+    expect (board.week_number(), board.phase, board.hour()) == (week, :meeting, 0)
+    expect board.check_time(week, :watering) fails Refusal.meeting_is_open
+    expect board.close_meeting(week + 1, [], 0) fails Refusal.wrong_week
+    board.close_meeting(week, [], 0)
+    expect board.close_meeting(week, [], 0) fails Refusal.meeting_is_closed
+    board.run_week()
+  }
+
+  expect (board.week_number(), board.phase, board.hour()) == (2, :harvested, 168)
+  expect board.reservoir == 0
+  expect board.propose(2, none, dry_week) fails Refusal.season_is_over
+}
+
+test "what a meeting decides lasts through later weeks" {
+  var board = Board(usual_village())
+  _ = board.propose(1, "Mill", dry_week)
+  board.close_meeting(1, [Ballot { proposal: 1, gauges: ["Mill"] }], 1)
+  board.run_week()
+  expect board.proposals.is_empty()
+  expect board.check_ballot(2, Ballot { gauges: ["Mill"] }) fails Refusal.has_gauge
+
+  board.close_meeting(2, [], 1)
+  expect board.rotation == dry_week and board.fund == 70
+  expect board.weeks[1].gauges.map(gauge => gauge.farm) == [2]
+}
+
+test "each author has two proposals a meeting" {
+  var board = Board(usual_village())
+  expect board.propose(1, none, dry_week).number == 1
+    and board.propose(1, none, dry_week).number == 2
+  expect board.propose(1, none, dry_week) fails Refusal.too_many_proposals
+  expect board.propose(1, "Mill", dry_week).number == 3
+}
+
+test "proposals and ballots name only what exists" {
+  var board = Board(usual_village())
+  stray = Rotation { releases: [], turns: [Turn { farm: "Nowhere", from: 0, to: 1 }] }
+  expect board.propose(1, none, stray) fails Refusal.unknown_farm
+  expect board.check_ballot(1, Ballot { proposal: 1 }) fails Refusal.unknown_proposal
+  expect board.check_ballot(1, Ballot { gauges: ["Nowhere"] }) fails Refusal.unknown_farm
+}
+
+test "the dam stops when the reservoir is empty" {
+  var board = Board(Setup { name: "Puddle", reservoir_liters: 2_500 }.village())
+  flood = rotation.Release { from: 0, to: 168, liters_per_hour: 1_000 }
+  _ = board.propose(1, none, Rotation { releases: [flood], turns: [] })
+  board.close_meeting(1, [Ballot { proposal: 1 }], 1)
+  board.run_week()
+  expect board.weeks[0].released[..4] == [1_000, 1_000, 500, 0] and board.reservoir == 0
+}
