@@ -59,8 +59,8 @@ pub fn Field.yield_kg(self) -> Int {
   claim 0 <= result <= @crop.best_kg
 
   if @wanted == 0 { return @crop.best_kg }
-  lost_kg = @crop.best_kg * @crop.sensitivity * (@wanted - @drunk) / (100 * @wanted)
-  max(@crop.best_kg - lost_kg, 0)
+  lost_kg = i128(@wanted - @drunk) * @crop.best_kg * @crop.sensitivity / (100 * @wanted)
+  Int(max(@crop.best_kg - lost_kg, 0))
 }
 
 pub fn Field.sales(self) -> Int { @yield_kg() * @crop.price_per_ton / 1_000 }

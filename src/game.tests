@@ -1,0 +1,86 @@
+import ./helpers { usual_village }
+import ./holding { Opening }
+
+const headgate = 0
+const sandy_end = 3
+
+fn Game.finish_season(edit self) {
+  for week in @board.week_number()..=@board.village.weeks {
+    if @board.phase is :meeting { @close_meeting(week, []) }
+    @run(week, 168)
+  }
+}
+
+fn watering() -> Game {
+  var game = Game(usual_village())
+  game.close_meeting(1, [])
+  game
+}
+
+fn Game.earnings(self) -> List<Int> {
+  List.filled_by(6, farm => (@farmstead(farm).harvest else panic("no harvest")).earnings)
+}
+
+test "under the customary turns, the tail earns far less than the head" {
+  var game = watering()
+  expect game.farmstead(headgate).harvest is none
+  game.finish_season()
+  expect game.earnings() == [680, 630, 532, 351, 507, 329]
+}
+
+test "running a week in pieces is the same as running it at once" {
+  var whole = watering(), pieces = watering()
+  whole.run(1, 168)
+  for until in [0, 1, 50, 50, 167, 168] { pieces.run(1, until) }
+
+  expect pieces == whole
+  expect pieces.run(1, 168) fails Refusal.wrong_week
+}
+
+test "a gate that's changed in midweek only affects the hours to come" {
+  var game = watering()
+  game.run(1, 10)
+  game.play(headgate, :set_gate(1, [Opening { from: 0, to: 12, percent: 50 }]))
+  expect game.run(1, 9) fails Refusal.hour_is_past
+  game.run(1, 13)
+  expect game.farmstead(headgate).received_by_hour[9..] == [11_959, 5_979, 5_979, 0]
+}
+
+test "a gate that's left open starves the tail, and goes back to its turns next week" {
+  var game = watering()
+  game.play(headgate, :set_gate(1, [Opening { from: 0, to: 168 }]))
+  game.run(1, 168)
+  expect game.farmstead(sandy_end).received_liters == 0
+  game.close_meeting(2, [])
+  expect game.farmstead(headgate).gate == [Opening { from: 2, to: 30 }]
+}
+
+test "a crop can be changed until the first hour has run" {
+  var game = watering()
+  game.play(sandy_end, :plant(:millet))
+  game.run(1, 1)
+  expect game.play(sandy_end, :plant(:onions)) fails Refusal.crop_is_sown
+  expect game.farmstead(sandy_end).crop == :millet
+}
+
+test "clearing silt costs one farmer a day's wage, and helps everyone below" {
+  var idle = watering(), helped = watering()
+  helped.play(sandy_end, :clear_silt(1, "Fork"))
+  expect helped.play(sandy_end, :clear_silt(1, "Mill")) fails Refusal.has_worked
+  idle.finish_season()
+  helped.finish_season()
+  expect helped.farmstead(sandy_end).harvest?.lost_wages == 20
+  expect helped.earnings()[headgate] == idle.earnings()[headgate]
+  expect [1, 2, 4, 5].all(farm => helped.earnings()[farm] > idle.earnings()[farm])
+}
+
+test "only a voter's latest ballot counts, and only at that meeting" {
+  var game = Game(usual_village())
+  game.play(0, :vote(1, Ballot { gauges: ["Fork"] }))
+  game.play(0, :vote(1, Ballot { gauges: ["Mill"] }))
+  game.play(1, :vote(1, Ballot { gauges: ["Fork"] }))  // She has left before the count.
+  game.close_meeting(1, [0])
+  expect game.board.weeks[0].minutes.gauges_bought == ["Mill"]
+  expect game.board.weeks[0].minutes.gauge_votes.sum(it => it.votes) == 1
+  expect game.farmstead(0).ballot is none
+}
