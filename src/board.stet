@@ -140,6 +140,7 @@ pub fn sees_only_gauges(board: Board, gates: [AtGate], other_gates: [AtGate]) ->
   require every farm in 0..max(gates.size, other_gates.size) {
     if board.has_gauge(farm) { gates.get(farm)?.arrived == other_gates.get(farm)?.arrived }
   }
+
   claim result
 
   var one = copy board, other = copy board
@@ -149,6 +150,7 @@ pub fn sees_only_gauges(board: Board, gates: [AtGate], other_gates: [AtGate]) ->
   prove every at in 0..board.weeks[last].gauges.size {
     one.weeks[last].gauges[at] == other.weeks[last].gauges[at]
   }
+
   prove one.weeks[last].gauges == other.weeks[last].gauges
   prove one.weeks[last] == other.weeks[last]
   prove one.weeks == other.weeks

@@ -1,13 +1,118 @@
-// A game and the people in it. The fields are private, so every way to see or change a game is in
-// this file, and each asks who is calling.
+// A game and the people in it. The game is private, so every way to see or change it is in this
+// file, and each asks which member is calling.
+import json { Json }
 import server/store
-import ./village { Village }
+import ./board { Board }
+import ./game { Game }
+import ./refusal { Refusal }
+import ./village { Name, Village }
 
-pub type Room { pub readonly facilitator: Text, village: Village }
+// An invitation works once. A farm that its player has left stays empty, so that nobody inherits
+// her secrets.
+type Seat = invited(code: Text) | taken(member: Text) | left
+
+pub type Room { pub readonly facilitator: Text, seats: List<Seat>, game: Game }
+  claim @seats.size == @game.board.village.farms.size
+
 pub Room is store.Row, Equal
 
-pub fn Room.new(facilitator: Str, village: Village) -> Room {
+pub data RoomIndexes {
+  facilitator: store.Index<Text>,
+  person: store.Index<Text>,
+  invitation: store.Index<Text>,
+}
+
+pub RoomIndexes is store.Indexes<Text, Room> {
+  fn add_keys(edit self, _id: Text, room: Room) {
+    @facilitator.add(room.facilitator)
+    @person.add(room.facilitator)
+    for seat in room.seats {
+      match seat {
+        :invited(code) => @invitation.add_unique(code)
+        :taken(member) => @person.add(member)
+        :left => {}
+      }
+    }
+  }
+}
+
+// `codes` has an invitation for each farm.
+pub fn Room.new(facilitator: Str, village: Village, codes: [Text]) -> Room {
+  require codes.size == village.farms.size
   claim result.facilitator == facilitator
 
-  Room { facilitator, village }
+  Room { facilitator, seats: codes.map(code => :invited(code)), game: Game(village) }
+}
+
+pub fn Room.has_person(self, member: Str) -> Bool {
+  member == @facilitator or @farm_of(member) is not none
+}
+
+fn Room.farm_of(self, member: Str) -> Size? {
+  @seats.find_where(seat => seat is :taken(player) and player == member)
+}
+
+// To an outsider, the game doesn't exist.
+fn Room.check_person(self, member: Str) {
+  if not @has_person(member) { fail Refusal.not_found }
+}
+
+pub fn Room.check_facilitator(self, member: Str) {
+  claim succeeds == (member == @facilitator)
+
+  @check_person(member)
+  if member != @facilitator { fail Refusal.facilitator_only }
+}
+
+fn Room.own_farm(self, member: Str) -> Size {
+  @check_person(member)
+  @farm_of(member) else fail Refusal.farmers_only
+}
+
+pub fn Room.board(self, member: Str) -> read Board {
+  claim if succeeds { member == @facilitator or @seats.has(:taken(member)) }
+
+  @check_person(member)
+  @game.board
+}
+
+// The name of the member's farm, if she has one.
+pub fn Room.farm_name(self, member: Str) -> Name? {
+  @game.board.village.farms[try @farm_of(member)].name
+}
+
+pub fn Room.played_farms(self) -> List<Size> {
+  var farms = List<Size>()
+  for farm, seat in @seats {
+    if seat is :taken(_) { farms.push(farm) }
+  }
+
+  farms
+}
+
+pub data Invitation is Json { farm: Name, code: Text }
+
+// Those that haven't been used.
+pub fn Room.invitations(self, member: Str) -> List<Invitation> {
+  @check_facilitator(member)
+  var unused = List<Invitation>()
+  for at, farm in @game.board.village.farms {
+    if @seats[at] is :invited(code) { unused.push(Invitation { farm: farm.name, code }) }
+  }
+
+  unused
+}
+
+pub fn Room.take_seat(edit self, member: Str, code: Str) {
+  // Nobody's farm can be taken from her, and a used invitation opens nothing.
+  claim every farm, seat in old @seats { seat == :invited(code) or @seats[farm] == seat }
+
+  farm = @seats.find(:invited(code)) else fail Refusal.not_found
+  if @has_person(member) { fail Refusal.already_in_game }
+  @seats[farm] = :taken(member)
+}
+
+pub fn Room.leave_seat(edit self, member: Str) {
+  farm = @own_farm(member)
+  @seats[farm] = :left
 }

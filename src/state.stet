@@ -2,23 +2,24 @@
 // synced to a log on disk before its response is sent.
 import server/saved_state { Tx }
 import server/store
-import ./room { Room }
-
-pub data RoomIndexes { facilitator: store.Index<Text> }
-
-pub RoomIndexes is store.Indexes<Text, Room> {
-  fn add_keys(edit self, _id: Text, room: Room) { @facilitator.add(room.facilitator) }
-}
+import ./room { Room, RoomIndexes }
 
 pub type State { pub rooms: store.Table<Text, Room, store.InMemory, RoomIndexes> = store.Table() }
 pub State is store.Tables
 
 pub const database = saved_state.Database<State>.new()
 
-// Deletes the games that a removed member ran. The library calls it as that member.
+// Deletes the games that a removed member ran, and leaves her farms in the others to run by
+// themselves. The library calls it as that member.
 pub fn State.remove_member(edit self, edit tx: Tx, _member_id: Str) {
   State { rooms: _ } = self  // A new table won't compile until it's listed here.
   for id in @rooms.all_with_key(it => it.facilitator, tx.user_id).keys() { @rooms.remove(id) }
+
+  for id in @rooms.all_with_key(it => it.person, tx.user_id).keys() {
+    _ = @rooms.update(id, room => {
+      room.leave_seat(tx.user_id) catch _ { panic("a person who isn't the facilitator has a farm") }
+    })
+  }
 }
 
 pub State is saved_state.Stored {
@@ -30,6 +31,18 @@ pub State is saved_state.Stored {
 
     own_games = rooms.all_new_values(before.rooms, room => room.facilitator, id => id == tx.user_id)
     tx.guard_rule("a game's facilitator is whoever created it", own_games)
+
+    by_its_people = rooms.all_changes(before.rooms, (_, old_room, new_room) => {
+      match (old_room, new_room) {
+        (some(room), none) => room.facilitator == tx.user_id
+        _ => old_room?.has_person(tx.user_id) == true or new_room?.has_person(tx.user_id) == true
+      }
+    })
+
+    tx.guard_rule(
+      "only its people change a game, and only its facilitator deletes it",
+      by_its_people,
+    )
 
     within_quota = rooms.all_new_values(
       before.rooms,

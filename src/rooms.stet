@@ -1,0 +1,34 @@
+// How routes get at a stored game. A refusal becomes the reply, and then nothing is saved.
+import server/http { Request, Response, SignedIn }
+import ./refusal { or_refuse, Refusal }
+import ./room { Room }
+import ./state { database, State }
+
+pub fn read<T: Owned + Copy>(request: Request, id: Str, look: fn(Room) -> T fails Refusal) -> T {
+  database.read(
+    request,
+    state => or_refuse(() => state.rooms.read(id, look) else fail Refusal.not_found),
+  )
+}
+
+pub fn write(
+  request: Request,
+  caller: SignedIn<Text>,
+  act: fn(edit State) -> Response fails Refusal,
+) -> Response {
+  database.write(request, caller, (state, _) => or_refuse(() => act(edit state)))
+}
+
+pub fn change(
+  request: Request,
+  caller: SignedIn<Text>,
+  id: Str,
+  act: fn(edit Room) -> Response fails Refusal,
+) -> Response {
+  write(request, caller, state => {
+    var room = state.rooms.get(id) else fail Refusal.not_found
+    response = act(edit room)
+    state.rooms.put(id, room)
+    response
+  })
+}
