@@ -3,7 +3,7 @@ import json
 import tasks
 import server/access_test { Customer }
 import server/request_search
-import server/scenarios { TestClient, anonymous, as_user, day, kill, start, wait }
+import server/scenarios { Reply, TestClient, anonymous, as_user, day, kill, start, wait }
 
 fn with_server(scenario: fn()) { scenarios.run(main, scenario) }
 
@@ -96,6 +96,80 @@ test "only the facilitator deletes a game, and its invitations go with it" with 
   })
 }
 
+fn Table.week(self, number: Int) -> Text { "{@game}/weeks/{number}" }
+
+fn Table.close_meeting(self, week: Int) -> Reply { @facilitator.post("{@week(week)}/close", "") }
+
+fn Table.run(self, week: Int, until: Int = 168) -> Reply {
+  @facilitator.post("{@week(week)}/run", json.object().put("until", until).finish())
+}
+
+const all_to_the_mill: Str = """
+  \{"releases":[\{"from":0,"to":10,"liters_per_hour":20000}],"turns":[\{"farm":"Mill","from":8,"to":18}]}
+  """
+
+test "a meeting adopts a rotation and buys a gauge, and the week follows" with scenarios {
+  with_server(() => {
+    table = new_table("fay", ["ann", "bo", "cy"])
+    proposed = table.farmers[2].post("{table.week(1)}/proposals", all_to_the_mill)
+    expect proposed.status() == 201 and proposed.text_at("author") == "Mill"
+    expect table.farmers[0].get(table.game).int_at("proposals.0.number") == 1
+
+    // They all vote at once, and no ballot overwrites another.
+    ballots = [
+      `{"gauges":["Fork"]}`,
+      `{"proposal":1,"gauges":["Mill"]}`,
+      `{"proposal":1,"gauges":["Mill"]}`,
+    ]
+    simulate(only: [], () => {
+      _ = tasks.map_index(3, i => table.farmers[i].put("{table.week(1)}/ballot", ballots[i]))
+    })
+
+    expect table.run(1).text_at("error") == "meeting_is_open"
+    closed = table.close_meeting(1)
+    expect closed.int_at("meeting.adopted") == 1
+      and closed.int_at("meeting.gauge_votes.1.votes") == 1
+    expect closed.json_at("meeting.gauges_bought") == `["Mill"]`
+    expect table.farmers[0].put("{table.week(1)}/ballot", "\{}").text_at("error")
+      == "meeting_is_closed"
+
+    expect table.run(1).status() == 200
+    report = table.farmers[0].get(table.week(1))
+    expect report.int_at("released_liters") == 200_000
+    expect report.int_at("gauges.0.liters_by_hour.7") == 0
+    expect report.int_at("gauges.0.liters_by_hour.8") > 0
+
+    game = table.facilitator.get(table.game)
+    expect game.int_at("week") == 2 and game.text_at("phase") == "meeting"
+    expect game.int_at("fund") == 70 and game.int_at("reservoir_liters") == 16_600_000
+    expect table.facilitator.get(table.week(each(0, 2))).status() == 404
+  })
+}
+
+test "farmers vote, and the facilitator keeps the time" with scenarios {
+  with_server(() => {
+    table = new_table("fay", ["ann"])
+    expect table.facilitator.put("{table.week(1)}/ballot", "\{}").text_at("error") == "farmers_only"
+    expect table.farmers[0].post("{table.week(1)}/close", "").status() == 403
+    expect table.close_meeting(1).status() == 200
+    expect table.farmers[0].post("{table.week(1)}/run", `{"until":5}`).status() == 403
+    expect table.run(1, 169).status() == 400
+  })
+}
+
+test "whatever fails, hours that were acknowledged are kept, and none is run twice" with scenarios {
+  with_server(() => {
+    table = new_table("fay", [])
+    expect table.close_meeting(1).status() == 200
+    replies = simulate(() => tasks.map_index(2, _ => table.run(1, 24)))
+    hour = table.facilitator.get(table.game).int_at("hour")
+    expect hour == 24 or (hour == 0 and not replies.any(reply => reply.end is :status(200)))
+
+    expect table.run(1, 24).int_at("released_liters") == 24 * 12_500
+    expect table.facilitator.get(table.game).int_at("reservoir_liters") == 16_800_000 - 24 * 12_500
+  })
+}
+
 test "an old session needs the password to delete the account" with scenarios {
   with_server(() => {
     ann = sign_up("ann")
@@ -108,9 +182,17 @@ test "an old session needs the password to delete the account" with scenarios {
 // A customer is one village.
 fn set_up_customer(name: Str) -> Customer {
   setup = `{"name":"NAME","weeks":3,"reservoir_liters":3000000,"fund":150,"farms":[`
-    + `{"name":"a","hours":1,"seepage":5},{"name":"b","below":"a"},{"name":"c","below":"b"}]}`
-  table = new_table(name, ["{name}a", "{name}b"], setup.replace("NAME", name))
-  (farmer, spare) = (table.farmers[0], table.farmers[1])
+    + `{"name":"a","hours":1,"seepage":5},{"name":"b","below":"a"},{"name":"NAME","below":"b"}]}`
+  table = new_table(name, ["{name}a"], setup.replace("NAME", name))
+  (farmer, spare) = (table.farmers[0], sign_up("{name}b"))
+  rotation =
+    `{"releases":[{"from":0,"to":9,"liters_per_hour":900}],"turns":[{"farm":"b","from":4,"to":9}]}`
+  expect farmer.post("{table.week(1)}/proposals", rotation).status() == 201
+  ballot = `{"proposal":1,"gauges":["NAME"]}`.replace("NAME", name)
+  expect farmer.put("{table.week(1)}/ballot", ballot).status() == 204
+  expect table.close_meeting(1).status() == 200 and table.run(1, 12).status() == 200
+  expect farmer.get(table.week(1)).status() == 200
+  expect spare.post("/seats", acceptance(table.next_code())).status() == 201
   Customer {
     people: [table.facilitator, farmer],
     leavers: [(spare, spare.new_request("DELETE", "{table.game}/seat", ""))],

@@ -2,7 +2,7 @@
 import error
 
 pub table Refusal    | status: u16 | message: error.Sentence {
-  not_found          | 404         | "there's no such game or invitation"
+  not_found          | 404         | "there's no such game, invitation or report"
   facilitator_only   | 403         | "only the facilitator may do that"
   farmers_only       | 403         | "only a farmer may do that"
   already_in_game    | 409         | "you're already in this game"

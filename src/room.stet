@@ -3,7 +3,9 @@
 import json { Json }
 import server/store
 import ./board { Board }
-import ./game { Game }
+import ./game { Game, Move }
+import ./meeting { Proposal }
+import ./rotation { Hour, Rotation }
 import ./refusal { Refusal }
 import ./village { Name, Village }
 
@@ -115,4 +117,30 @@ pub fn Room.take_seat(edit self, member: Str, code: Str) {
 pub fn Room.leave_seat(edit self, member: Str) {
   farm = @own_farm(member)
   @seats[farm] = :left
+}
+
+pub fn Room.play(edit self, member: Str, move: Move) {
+  // A member plays only the farm that she sits at.
+  claim before Game.play(_, farm, _) { (old @seats)[farm] == :taken(member) }
+
+  @game.play(@own_farm(member), move)
+}
+
+pub fn Room.propose(edit self, member: Str, week: Int, rotation: Rotation) -> Proposal {
+  @check_person(member)
+  @game.propose(week, @farm_name(member), rotation)
+}
+
+pub fn Room.close_meeting(edit self, member: Str, week: Int) {
+  claim member == @facilitator or identical(self, old self)
+
+  @check_facilitator(member)
+  @game.close_meeting(week, @played_farms())
+}
+
+pub fn Room.run(edit self, member: Str, week: Int, until: Hour) {
+  claim member == @facilitator or identical(self, old self)
+
+  @check_facilitator(member)
+  @game.run(week, until)
 }

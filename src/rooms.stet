@@ -1,5 +1,6 @@
 // How routes get at a stored game. A refusal becomes the reply, and then nothing is saved.
 import server/http { Request, Response, SignedIn }
+import ./game { Move }
 import ./refusal { or_refuse, Refusal }
 import ./room { Room }
 import ./state { database, State }
@@ -30,5 +31,12 @@ pub fn change(
     response = act(edit room)
     state.rooms.put(id, room)
     response
+  })
+}
+
+pub fn play(request: Request, caller: SignedIn<Text>, id: Str, move: Move) -> Response {
+  change(request, caller, id, room => {
+    room.play(caller.id, move)
+    http.empty(204)
   })
 }

@@ -1,8 +1,10 @@
 // The replies that everyone in a game may read. They're made from its board alone.
 import json { Json }
 import ./board { Board, Phase }
-import ./layout { Layout }
-import ./meeting { Proposal }
+import ./layout { Flow, Layout }
+import ./meeting { Minutes, Proposal }
+import ./refusal { Refusal }
+import ./report { Finding }
 import ./room { Room }
 import ./rotation { Rotation }
 import ./village { Name }
@@ -79,5 +81,38 @@ pub fn summary(id: Str, room: Room, member: Str) -> Summary {
     your_farm: room.farm_name(member),
     week: board.week_number(),
     phase: board.phase,
+  }
+}
+
+pub data GaugeView { farm: Name, liters_by_hour: List<Flow> }
+
+pub data WeekReport {
+  week: Int,
+  hours_run: Int,
+  meeting: Minutes,
+  rotation: Rotation,
+  released_liters: Int,
+  findings: List<Finding>,
+  released_by_hour: List<Flow>,
+  gauges: List<GaugeView>,
+}
+
+pub WeekReport is Json { writes_null = true }
+
+// A week has a report from when its meeting closes, which covers the hours that have been run.
+pub fn week_report(board: Board, number: Int) -> WeekReport {
+  if not 1 <= number <= board.weeks.size { fail Refusal.not_found }
+  week = board.weeks[number - 1]
+  WeekReport {
+    week: number,
+    hours_run: week.released.size,
+    meeting: week.minutes,
+    rotation: week.rotation,
+    released_liters: week.released.sum(),
+    findings: report.findings(board.village, board.weeks.get(number - 2), week),
+    released_by_hour: week.released,
+    gauges: week.gauges.map(gauge => {
+      GaugeView { farm: board.village.farms[gauge.farm].name, liters_by_hour: gauge.readings }
+    }),
   }
 }
