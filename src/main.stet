@@ -10,6 +10,7 @@ import server/http
 import server/members
 import server/saved_state
 import ./accounts
+import ./farms
 import ./games
 import ./weeks
 import ./state { database }
@@ -18,6 +19,7 @@ fn add_routes(edit router: http.Router<Text>) {
   accounts.add_routes(edit router)
   games.add_routes(edit router)
   weeks.add_routes(edit router)
+  farms.add_routes(edit router)
   router.health("/healthz", () => true)
 }
 

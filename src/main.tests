@@ -4,6 +4,7 @@ import tasks
 import server/access_test { Customer }
 import server/request_search
 import server/scenarios { Reply, TestClient, anonymous, as_user, day, kill, start, wait }
+import server/two_worlds
 
 fn with_server(scenario: fn()) { scenarios.run(main, scenario) }
 
@@ -170,6 +171,80 @@ test "whatever fails, hours that were acknowledged are kept, and none is run twi
   })
 }
 
+const always_open: Str = `{"open":[{"from":0,"to":168}]}`
+
+test "a farmer plants, waters, clears silt and sees her harvest" with scenarios {
+  with_server(() => {
+    table = new_table("fay", ["ann", "bo"], `{"name":"Dryford","weeks":1}`)
+    (ann, bo, farm) = (table.farmers[0], table.farmers[1], "{table.game}/farm")
+    expect ann.put("{table.game}/crop", `{"crop":"onions"}`).status() == 204
+    expect ann.put("{table.game}/crop", `{"crop":"kelp"}`).status() == 400
+    expect bo.put("{table.week(1)}/ballot", `{"gauges":["Fork"]}`).status() == 204
+    expect ann.put("{table.week(1)}/ballot", `{"gauges":["Fork"]}`).status() == 204
+    expect table.close_meeting(1).status() == 200
+
+    expect ann.put("{table.week(1)}/gate", `{"open":[{"from":9,"to":3}]}`).status() == 400
+    expect ann.put("{table.week(1)}/gate", always_open).status() == 204
+    expect bo.post("{table.week(1)}/clearing", `{"reach":"Fork"}`).status() == 204
+    expect bo.post("{table.week(1)}/clearing", `{"reach":"Mill"}`).text_at("error") == "has_worked"
+    expect table.run(1).json_at("findings.0.farms") == `["Headgate"]`
+    expect bo.get(table.week(1)).json_at("findings.0.is_turn_broken") == "true"
+
+    kill()
+    start([])
+    expect ann.get(farm).text_at("crop") == "onions"
+      and ann.get(farm).int_at("harvest.kg") == 10_000
+    expect bo.get(farm).int_at("received_liters") == 0 and bo.get(farm).int_at("silt") == 0
+    expect bo.get(farm).int_at("harvest.lost_wages") == 20
+    expect table.facilitator.get(farm).status() == 403
+    expect ann.put("{table.week(1)}/gate", always_open).text_at("error") == "season_is_over"
+  })
+}
+
+// The next two run in two worlds, with the secret in only one. Then the outsiders try every route,
+// and the test fails if they're sent anything different.
+test "nobody can tell what Ann has planted or how she has voted" with scenarios {
+  set_time_limit(120s)
+  two_worlds.run(
+    with_server,
+    worlds => {
+      table = new_table("fay", ["ann", "bo"])
+      (ann, outsiders) = (table.farmers[0], [table.facilitator, table.farmers[1]])
+      _ = worlds.secretly(
+        owner: ann,
+        outsiders: outsiders,
+        () => ann.put("{table.game}/crop", `{"crop":"millet"}`),
+      )
+      _ = worlds.secretly(
+        owner: ann,
+        outsiders: outsiders,
+        () => ann.put("{table.week(1)}/ballot", `{"gauges":["Mill"]}`),
+      )
+    },
+    except: ["POST /games/:id/weeks/:week/close"],
+  )  // Closing the meeting announces the counts.
+}
+
+test "a broken turn below the last gauge is hidden from the meeting" with scenarios {
+  set_time_limit(120s)
+  two_worlds.run(with_server, worlds => {
+    table = new_table("fay", ["ann", "bo"])
+    for farmer in table.farmers {
+      expect farmer.put("{table.week(1)}/ballot", `{"gauges":["Fork"]}`).status() == 204
+    }
+
+    expect table.close_meeting(1).status() == 200
+    (ann, bo) = (table.farmers[0], table.farmers[1])
+    _ = worlds.secretly(
+      owner: bo,
+      outsiders: [table.facilitator, ann],
+      () => bo.put("{table.week(1)}/gate", always_open),
+    )
+    expect table.run(1, 160).status() == 200
+    worlds.also_get([table.week(1)])
+  })
+}
+
 test "an old session needs the password to delete the account" with scenarios {
   with_server(() => {
     ann = sign_up("ann")
@@ -190,7 +265,12 @@ fn set_up_customer(name: Str) -> Customer {
   expect farmer.post("{table.week(1)}/proposals", rotation).status() == 201
   ballot = `{"proposal":1,"gauges":["NAME"]}`.replace("NAME", name)
   expect farmer.put("{table.week(1)}/ballot", ballot).status() == 204
-  expect table.close_meeting(1).status() == 200 and table.run(1, 12).status() == 200
+  expect farmer.put("{table.game}/crop", `{"crop":"millet"}`).status() == 204
+  expect table.close_meeting(1).status() == 200
+  expect farmer.put("{table.week(1)}/gate", `{"open":[{"from":0,"to":9,"percent":50}]}`).status()
+    == 204
+  expect farmer.post("{table.week(1)}/clearing", `{"reach":"b"}`).status() == 204
+  expect table.run(1, 12).status() == 200
   expect farmer.get(table.week(1)).status() == 200
   expect spare.post("/seats", acceptance(table.next_code())).status() == 201
   Customer {

@@ -3,7 +3,7 @@
 import json { Json }
 import server/store
 import ./board { Board }
-import ./game { Game, Move }
+import ./game { Farmstead, Game, Move }
 import ./meeting { Proposal }
 import ./rotation { Hour, Rotation }
 import ./refusal { Refusal }
@@ -117,6 +117,13 @@ pub fn Room.take_seat(edit self, member: Str, code: Str) {
 pub fn Room.leave_seat(edit self, member: Str) {
   farm = @own_farm(member)
   @seats[farm] = :left
+}
+
+pub fn Room.farmstead(self, member: Str) -> Farmstead {
+  // A member sees only the farm that she sits at.
+  claim before Game.farmstead(_, farm) { @seats[farm] == :taken(member) }
+
+  @game.farmstead(@own_farm(member))
 }
 
 pub fn Room.play(edit self, member: Str, move: Move) {

@@ -1,0 +1,51 @@
+// The routes for what a farmer sees and does in private.
+import json { Json }
+import server/http { Request, Response, SignedIn }
+import server/verbs { Verbs }
+import ./field { Crop }
+import ./game { Farmstead }
+import ./holding { Openings }
+import ./rooms
+import ./village { Name }
+
+pub fn add_routes(edit router: http.Router<Text>) {
+  router.read("GET /games/:id/farm", show)
+  router.write("PUT /games/:id/crop", plant)
+  router.write("PUT /games/:id/weeks/:week/gate", set_gate)
+  router.write("POST /games/:id/weeks/:week/clearing", clear_silt)
+}
+
+fn show(caller: SignedIn<Text>, request: Request, id: Str) -> Farmstead {
+  rooms.read(request, id, room => room.farmstead(caller.id))
+}
+
+data Planting is Json { crop: Crop }
+
+fn plant(caller: SignedIn<Text>, request: Request, id: Str, planting: Planting) -> Response {
+  rooms.play(request, caller, id, :plant(planting.crop))
+}
+
+data GatePlan is Json { open: Openings }
+
+fn set_gate(
+  caller: SignedIn<Text>,
+  request: Request,
+  id: Str,
+  week: Int,
+  plan: GatePlan,
+) -> Response {
+  rooms.play(request, caller, id, :set_gate(week, plan.open))
+}
+
+// A reach is known by the farm that it leads to.
+data Clearing is Json { reach: Name }
+
+fn clear_silt(
+  caller: SignedIn<Text>,
+  request: Request,
+  id: Str,
+  week: Int,
+  work: Clearing,
+) -> Response {
+  rooms.play(request, caller, id, :clear_silt(week, work.reach))
+}
