@@ -6,7 +6,7 @@ import ./field { Crop }
 import ./game { Farmstead }
 import ./holding { Openings }
 import ./rooms
-import ./village { Name }
+import ./village { Name, Weeks }
 
 pub fn add_routes(edit router: http.Router<Text>) {
   router.read("GET /games/:id/farm", show)
@@ -31,7 +31,7 @@ fn set_gate(
   caller: SignedIn<Text>,
   request: Request,
   id: Str,
-  week: Int,
+  week: Weeks,
   plan: GatePlan,
 ) -> Response {
   rooms.play(request, caller, id, :set_gate(week, plan.open))
@@ -44,7 +44,7 @@ fn clear_silt(
   caller: SignedIn<Text>,
   request: Request,
   id: Str,
-  week: Int,
+  week: Weeks,
   work: Clearing,
 ) -> Response {
   rooms.play(request, caller, id, :clear_silt(week, work.reach))

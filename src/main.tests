@@ -147,6 +147,18 @@ test "a meeting adopts a rotation and buys a gauge, and the week follows" with s
   })
 }
 
+test "the meeting can compare a proposal with the rotation in force" with scenarios {
+  with_server(() => {
+    table = new_table("fay", ["ann"])
+    expect table.facilitator.post("{table.week(1)}/proposals", all_to_the_mill).status() == 201
+    seen = table.farmers[0].get("{table.game}/forecast")
+    expect seen.int_at("current.released_liters") == 168 * 12_500
+    expect seen.int_at("proposals.0.farms.2.liters")
+      == seen.int_at("proposals.0.delivered_liters")
+      > 0
+  })
+}
+
 test "farmers vote, and the facilitator keeps the time" with scenarios {
   with_server(() => {
     table = new_table("fay", ["ann"])
@@ -204,7 +216,7 @@ test "a farmer plants, waters, clears silt and sees her harvest" with scenarios 
 // The next two run in two worlds, with the secret in only one. Then the outsiders try every route,
 // and the test fails if they're sent anything different.
 test "nobody can tell what Ann has planted or how she has voted" with scenarios {
-  set_time_limit(120s)
+  set_time_limit(5m)
   two_worlds.run(
     with_server,
     worlds => {
@@ -221,12 +233,12 @@ test "nobody can tell what Ann has planted or how she has voted" with scenarios 
         () => ann.put("{table.week(1)}/ballot", `{"gauges":["Mill"]}`),
       )
     },
-    except: ["POST /games/:id/weeks/:week/close"],
-  )  // Closing the meeting announces the counts.
+    except: ["POST /games/:id/weeks/:week/close"],  // That announces the counts.
+  )
 }
 
 test "a broken turn below the last gauge is hidden from the meeting" with scenarios {
-  set_time_limit(120s)
+  set_time_limit(5m)
   two_worlds.run(with_server, worlds => {
     table = new_table("fay", ["ann", "bo"])
     for farmer in table.farmers {

@@ -1,11 +1,13 @@
-// The routes for a week: its meeting, its hours and its report.
+// The routes for a week: its meeting, its hours, its report, and forecasts of it.
 import json { Json }
 import server/http { Created, Reply, Request, Response, SignedIn }
 import server/verbs { Verbs }
+import ./forecast { Forecast }
 import ./meeting { Ballot }
 import ./rooms
 import ./rotation { Hour, Rotation }
 import ./views { WeekReport }
+import ./village { Weeks }
 
 pub fn add_routes(edit router: http.Router<Text>) {
   router.write("POST /games/:id/weeks/:week/proposals", propose)
@@ -13,13 +15,14 @@ pub fn add_routes(edit router: http.Router<Text>) {
   router.write("POST /games/:id/weeks/:week/close", close_meeting)
   router.write("POST /games/:id/weeks/:week/run", run)
   router.read("GET /games/:id/weeks/:week", show_report)
+  router.read("GET /games/:id/forecast", forecast_choices)
 }
 
 fn propose(
   caller: SignedIn<Text>,
   request: Request,
   id: Str,
-  week: Int,
+  week: Weeks,
   rotation: Rotation,
 ) -> Response {
   rooms.change(
@@ -30,11 +33,17 @@ fn propose(
   )
 }
 
-fn vote(caller: SignedIn<Text>, request: Request, id: Str, week: Int, ballot: Ballot) -> Response {
+fn vote(
+  caller: SignedIn<Text>,
+  request: Request,
+  id: Str,
+  week: Weeks,
+  ballot: Ballot,
+) -> Response {
   rooms.play(request, caller, id, :vote(week, ballot))
 }
 
-fn close_meeting(caller: SignedIn<Text>, request: Request, id: Str, week: Int) -> Response {
+fn close_meeting(caller: SignedIn<Text>, request: Request, id: Str, week: Weeks) -> Response {
   rooms.change(request, caller, id, room => {
     room.close_meeting(caller.id, week)
     http.json_of(200, views.week_report(room.board(caller.id), week))
@@ -43,13 +52,24 @@ fn close_meeting(caller: SignedIn<Text>, request: Request, id: Str, week: Int) -
 
 data Run is Json { until: Hour }
 
-fn run(caller: SignedIn<Text>, request: Request, id: Str, week: Int, asked: Run) -> Response {
+fn run(caller: SignedIn<Text>, request: Request, id: Str, week: Weeks, asked: Run) -> Response {
   rooms.change(request, caller, id, room => {
     room.run(caller.id, week, asked.until)
     http.json_of(200, views.week_report(room.board(caller.id), week))
   })
 }
 
-fn show_report(caller: SignedIn<Text>, request: Request, id: Str, week: Int) -> WeekReport {
+fn show_report(caller: SignedIn<Text>, request: Request, id: Str, week: Weeks) -> WeekReport {
   rooms.read(request, id, room => views.week_report(room.board(caller.id), week))
+}
+
+// The meeting's choices side by side. `proposals` is in the order of their numbers.
+data Choices is Json { current: Forecast, proposals: List<Forecast> }
+
+fn forecast_choices(caller: SignedIn<Text>, request: Request, id: Str) -> Choices {
+  rooms.read(request, id, room => {
+    board = room.board(caller.id)
+    proposals = board.proposals.map(proposal => forecast.of(board, proposal.rotation))
+    Choices { current: forecast.of(board, board.rotation), proposals }
+  })
 }

@@ -1,0 +1,49 @@
+// What a rotation would deliver if everyone kept their turns. It's worked out on a canal of its own
+// from what's on the board, so it gives away nothing about the real one.
+import json { Json }
+import ./board { Board }
+import ./canal { Canal, Percent }
+import ./layout { Flow, Layout }
+import ./rotation { hours_per_week, Rotation }
+import ./village { Name }
+
+pub data Share is Json { farm: Name, liters: Int }
+
+pub data Forecast is Json {
+  released_liters: Int,
+  delivered_liters: Int,
+  lost_liters: Int,
+  spilled_liters: Int,
+  farms: List<Share>,
+}
+
+// Follows one week's release from today's reservoir until the last of it has left the canal, with
+// the turns repeating. It supposes that nobody has cleared any silt.
+pub fn of(board: Board, rotation: Rotation) -> Forecast {
+  var canal = Canal(Layout(board.village))
+  for _ in 1..board.week_number() { canal.settle_silt() }
+
+  var reservoir = board.reservoir
+  var farms = board.village.farms.map(farm => Share { farm: farm.name, liters: 0 })
+  for elapsed in 0..2 * hours_per_week {
+    hour = elapsed % hours_per_week
+    release: Flow = if elapsed < hours_per_week {
+      min(rotation.release_at(hour), reservoir)
+    } else {
+      0
+    }
+
+    reservoir -= release
+    openings: List<Percent> =
+      farms.map(it => if rotation.is_turn_of(it.farm, hour) { 100 } else { 0 })
+    for at, gate in canal.flow(release, openings) { farms[at].liters += gate.taken }
+  }
+
+  Forecast {
+    released_liters: canal.releases.sum(),
+    delivered_liters: canal.delivered,
+    lost_liters: canal.lost,
+    spilled_liters: canal.spilled,
+    farms,
+  }
+}
