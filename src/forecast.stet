@@ -23,6 +23,7 @@ pub fn of(board: Board, rotation: Rotation) -> Forecast {
   var canal = Canal(Layout(board.village))
   for _ in 1..board.week_number() { canal.settle_silt() }
 
+  openings = openings_by_hour(board, rotation)
   var reservoir = board.reservoir
   var farms = board.village.farms.map(farm => Share { farm: farm.name, liters: 0 })
   for elapsed in 0..2 * hours_per_week {
@@ -34,9 +35,7 @@ pub fn of(board: Board, rotation: Rotation) -> Forecast {
     }
 
     reservoir -= release
-    openings: List<Percent> =
-      farms.map(it => if rotation.is_turn_of(it.farm, hour) { 100 } else { 0 })
-    for at, gate in canal.flow(release, openings) { farms[at].liters += gate.taken }
+    for at, gate in canal.flow(release, openings[hour]) { farms[at].liters += gate.taken }
   }
 
   Forecast {
@@ -46,4 +45,15 @@ pub fn of(board: Board, rotation: Rotation) -> Forecast {
     spilled_liters: canal.spilled,
     farms,
   }
+}
+
+// For each hour of the week, how far each gate is open.
+fn openings_by_hour(board: Board, rotation: Rotation) -> List<List<Percent>> {
+  var openings = List.filled(hours_per_week, List<Percent>.filled(board.village.farms.size, 0))
+  for turn in rotation.turns {
+    farm = board.farm_named(turn.farm)
+    for hour in turn.from..turn.to { openings[hour][farm] = 100 }
+  }
+
+  openings
 }

@@ -1,0 +1,100 @@
+#!/usr/bin/env python3
+"""Plays the largest game that the limits allow on the built server, and kills it on the way."""
+import json
+import os
+import subprocess
+import time
+import urllib.request
+from concurrent.futures import ThreadPoolExecutor
+
+FARMS, WEEKS = 24, 16
+NAMES = [f"{number:02}".rjust(80, "x") for number in range(FARMS)]
+slowest = {}
+
+
+def start():
+    server = subprocess.Popen(
+        [os.environ["PROGRAM"]], stdout=subprocess.PIPE, stderr=subprocess.DEVNULL)
+    assert server.stdout.readline(), "the server didn't start"
+    return server
+
+
+def call(token, method, path, body=None):
+    """Returns the reply's JSON, and raises unless its status is a success."""
+    headers = {"content-type": "application/json"}
+    if token:
+        headers["authorization"] = f"Bearer {token}"
+    data = None if body is None else json.dumps(body).encode()
+    request = urllib.request.Request(os.environ["URL"] + path, data, headers, method=method)
+    began = time.monotonic()
+    with urllib.request.urlopen(request, timeout=60) as reply:
+        text = reply.read()
+    route = method + " " + "/".join(part for part in path.split("/") if part.isalpha())
+    slowest[route] = max(slowest.get(route, 0), time.monotonic() - began)
+    return json.loads(text) if text else None
+
+
+def sign_up(name):
+    return call(None, "POST", "/join", {"name": name, "password": "a long password"})["token"]
+
+
+# One long canal, where every turn is the last farm's, and each has to be looked through.
+VILLAGE = {
+    "name": "x" * 80, "weeks": WEEKS, "reservoir_liters": 10**9, "fund": 10**6,
+    "farms": [{"name": name, "below": above, "hours": 6, "seepage": 0}
+              for name, above in zip(NAMES, [None] + NAMES)],
+}
+ROTATION = {
+    "releases": [{"from": hour, "to": 168, "liters_per_hour": 300_000} for hour in range(168)],
+    "turns": [{"farm": NAMES[-1], "from": 0, "to": 168}] * 200,
+}
+LEAKING_GATE = {"open": [{"from": 0, "to": 168, "percent": 1}] * 200}
+
+
+def hold_meeting(game, week, facilitator, farmers, pool):
+    path = f"{game}/weeks/{week}"
+    if week in (1, WEEKS):
+        authors = 2 * ([facilitator] + farmers)
+        list(pool.map(lambda who: call(who, "POST", f"{path}/proposals", ROTATION), authors))
+        assert len(call(facilitator, "GET", game)["proposals"]) == 50
+        assert len(call(facilitator, "GET", f"{game}/forecast")["proposals"]) == 50
+        ballot = {"proposal": 50, "gauges": NAMES if week == 1 else []}
+        list(pool.map(lambda who: call(who, "PUT", f"{path}/ballot", ballot), farmers))
+    call(facilitator, "POST", f"{path}/close", {})
+
+
+server = start()
+try:
+    with ThreadPoolExecutor(8) as pool:
+        facilitator, *farmers = pool.map(sign_up, [f"player{n}" for n in range(FARMS + 1)])
+        game = "/games/" + call(facilitator, "POST", "/games", VILLAGE)["id"]
+        invitations = call(facilitator, "GET", f"{game}/invitations")["invitations"]
+        for farmer, invitation in zip(farmers, invitations):
+            call(farmer, "POST", "/seats", {"code": invitation["code"]})
+
+        for week in range(1, WEEKS + 1):
+            path = f"{game}/weeks/{week}"
+            hold_meeting(game, week, facilitator, farmers, pool)
+            if week == WEEKS:
+                list(pool.map(lambda who: call(who, "PUT", f"{path}/gate", LEAKING_GATE), farmers))
+            report = call(facilitator, "POST", f"{path}/run", {"until": 168})
+            named = [it["farms"] for it in report["findings"] if it["is_turn_broken"]]
+            # By the last week, the silted canal runs dry before its last two gauges.
+            wet = [any(gauge["liters_by_hour"]) for gauge in report["gauges"]]
+            assert week < WEEKS or wet == [True] * 22 + [False] * 2, wet
+            assert named == ([[name] for name in NAMES[:21]] if week == WEEKS else []), named
+
+    harvest = call(farmers[-1], "GET", f"{game}/farm")
+    assert harvest["harvest"] and harvest["received_liters"] > 0
+    server.kill()
+    server.wait()
+    server = start()
+    assert call(farmers[-1], "GET", f"{game}/farm") == harvest
+    assert call(facilitator, "GET", f"{game}/weeks/{WEEKS}") == report
+    call(facilitator, "DELETE", game)
+finally:
+    server.kill()
+    server.wait()
+
+for route, seconds in sorted(slowest.items()):
+    print(f"{seconds * 1000:6.0f} ms  {route}")
