@@ -21,7 +21,7 @@ pub type Game { pub readonly board: Board, canal: Canal, holdings: List<Holding>
 pub Game is store.Row, Equal
 
 pub fn Game.new(village: Village) -> Game {
-  claim result.board.village == village
+  claim result.board.village == village and result.canal.layout == Layout(village)
 
   holdings = List.filled(village.farms.size, Holding {})
   Game { board: Board(village), canal: Canal(Layout(village)), holdings }
