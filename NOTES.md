@@ -12,3 +12,20 @@
 5. Nobody else sees or changes my soil, my harvest, my gate, my ballot or my work on the silt.
 6. The rotation changes, and a gauge is bought, only if most of the players voted for it. The meeting never spends money that it doesn't have.
 7. A move that the service has accepted is never lost, and no hour is run twice.
+
+## Other rules
+- The facilitator doesn't farm or vote, and a member has one farm in a game.
+- An invitation works once, at any point in the season. A farm whose player leaves, or deletes her account, can't be taken again. Its gate keeps her plan until the week ends, and her ballot isn't counted.
+- Deleting a facilitator's account deletes her games.
+- Each person may make two proposals a meeting, and can't change or withdraw them. A rotation has at most 168 releases and 200 turns, and a gate's plan at most 200 openings.
+- A farmer may change her ballot until the meeting closes. Not voting counts as wanting no change. The counts are announced, so a unanimous vote isn't secret.
+- If the fund can't pay for every gauge with a majority, those with the most votes are bought, and then those listed first. A gauge reads from the week in which it's bought.
+- Turns may overlap. Of overlapping releases the largest applies, and of overlapping openings the widest.
+- A move names its week, and is refused in any other. A gate's new plan only affects hours that haven't been run.
+- The reservoir is never refilled, and there's no rain. By default it has 350,000 liters for each farm and week, in a season of 8 weeks. When it's empty, the dam stops.
+- A fork divides water by the number of farms on each branch, whoever's turn it is. Water that passes the last gate of a branch is spilled.
+- A clean reach carries 6,000 liters an hour for each farm in the village, and loses 60 liters an hour on top of its seepage. Silt starts at 20 and grows by 12 a week, up to 100, where it halves the reach's capacity and adds 25 to its seepage.
+- Soil starts with 30 mm of water and holds 80. Any more drains away, and does no harm. Earnings can be negative.
+- A farmer sees the silt in the reach that leads to her own gate, but not who cleared it. The meeting sees no silt.
+- A finding supposes that no silt was ever cleared, so a small theft can hide behind clearing. It doesn't judge water that passed one of its farms in her turn, or that wasn't measured at the top of the stretch. Water is judged in the week when it reaches the gauge.
+- A forecast also supposes that no silt was cleared, and follows one week's release until all of it has left the canal.
