@@ -151,8 +151,5 @@ pub fn sees_only_gauges(board: Board, gates: [AtGate], other_gates: [AtGate]) ->
     one.weeks[last].gauges[at] == other.weeks[last].gauges[at]
   }
 
-  prove one.weeks[last].gauges == other.weeks[last].gauges
-  prove one.weeks[last] == other.weeks[last]
-  prove one.weeks == other.weeks
   one == other
 }

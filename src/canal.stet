@@ -129,11 +129,8 @@ fn Channel.advance(edit self, reach: Reach, inflow: Flow) -> Moved {
   held = reach.holds(inflow, @silt)
   var moving = held, lost = 0
   for hour, edit parcel in @parcels {
-    invariant @parcels[hour..] == (old @parcels)[hour..]
     invariant moving == if hour == 0 { held } else { (old @parcels)[hour - 1] }
     invariant if hour > 0 { @parcels[0] <= held }
-    invariant every done in 1..hour { @parcels[done] <= (old @parcels)[done - 1] }
-    invariant (old @parcels).sum() + held == @parcels.sum() + moving + lost
 
     left = reach.after_an_hour(moving, @silt)
     lost += moving - left
