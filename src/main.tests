@@ -325,8 +325,8 @@ test "a season goes the same way if the power fails after every move" with scena
   with_server(() => expect transcript(cut_power) == calm)
 }
 
-// The next two run in two worlds, with the secret in only one. Then the outsiders try every route,
-// and the test fails if they're sent anything different.
+// The next tests run in two worlds, with the secret in only one. Then the outsiders try every
+// route, and the test fails if they're sent anything different.
 test "nobody can tell what Ann has planted or how she has voted" with scenarios {
   set_time_limit(5m)
   two_worlds.run(
@@ -366,6 +366,154 @@ test "a broken turn below the last gauge is hidden from the meeting" with scenar
     )
     expect table.run(1, 160).status() == 200
     worlds.also_get([table.week(1)])
+  })
+}
+
+// A season of two weeks whose first meeting has bought one gauge. Ann farms at Headgate, Bo at Fork
+// and Cy at Mill.
+fn watering_with_gauge(farm: Str) -> Table {
+  table = new_table("fay", ["ann", "bo", "cy"], `{"name":"Dryford","weeks":2}`)
+  for farmer in table.farmers {
+    ballot = json.object().put("gauges", [farm]).finish()
+    expect farmer.put("{table.week(1)}/ballot", ballot).status() == 204
+  }
+
+  expect table.close_meeting(1).int_at("meeting.gauges_bought.size") == 1
+  table
+}
+
+// The facilitator and one farmer play out the season. At each stage they read what they can, and
+// try every kind of move, so that both worlds' replies and refusals are compared.
+fn Table.watch_until_harvest(self, farmer: TestClient) {
+  @look_and_try(farmer, 1)
+  expect @run(1).status() == 200
+  expect farmer.get("{@game}/forecast").status() == 200
+  @look_and_try(farmer, 2)
+  expect @close_meeting(2).status() == 200
+  @look_and_try(farmer, 2)
+  expect @run(2).status() == 200
+  @look_and_try(farmer, 2)
+  expect farmer.get("{@game}/farm").int_at("harvest.kg") > 0
+}
+
+fn Table.look_and_try(self, farmer: TestClient, week: Int) {
+  same_plan = "\{\"open\":{farmer.get("{@game}/farm").json_at("gate")}}"
+  for person in [@facilitator, farmer] {
+    for path in ["/games", @game, @week(1)] { _ = person.get(path) }
+
+    _ = person.put("{@game}/crop", `{"crop":"millet"}`)
+    _ = person.post("{@week(week)}/proposals", all_to_the_mill)
+    _ = person.put("{@week(week)}/ballot", `{"gauges":["Acacia"]}`)
+    _ = person.post("{@week(week)}/clearing", `{"reach":"Sandy End"}`)
+    _ = person.put("{@week(week)}/gate", same_plan)
+    _ = person.post("{@week(week)}/run", `{"until":0}`)
+  }
+}
+
+// `watch_until_harvest` sends these at each stage. Trying each in two more worlds of its own, after
+// the harvest, would only be refused again.
+const watched_routes: [Str] = [
+  "PUT /games/:id/crop",
+  "POST /games/:id/weeks/:week/proposals",
+  "PUT /games/:id/weeks/:week/ballot",
+  "POST /games/:id/weeks/:week/close",
+  "PUT /games/:id/weeks/:week/gate",
+  "POST /games/:id/weeks/:week/clearing",
+  "POST /games/:id/weeks/:week/run",
+]
+
+fn season_in_two_worlds(scene: concurrent fn(edit two_worlds.Worlds)) {
+  two_worlds.run(with_server, scene, except: watched_routes)
+}
+
+test "a crop and an ungauged theft stay hidden through the harvest" with scenarios {
+  set_time_limit(5m)
+  season_in_two_worlds(worlds => {
+    table = watering_with_gauge("Fork")
+    (ann, bo) = (table.farmers[0], table.farmers[1])
+    for (path, body) in [("crop", `{"crop":"onions"}`), ("weeks/1/gate", always_open)] {
+      _ = worlds.secretly(
+        owner: bo,
+        outsiders: [table.facilitator, ann],
+        () => bo.put("{table.game}/{path}", body),
+      )
+    }
+
+    table.watch_until_harvest(ann)
+  })
+}
+
+test "nobody can tell which of two farms between the same gauges took the water" with scenarios {
+  set_time_limit(5m)
+  season_in_two_worlds(worlds => {
+    table = watering_with_gauge("Mill")
+    (ann, bo, cy) = (table.farmers[0], table.farmers[1], table.farmers[2])
+
+    // Each keeps her turn, and takes the same ten hours of Cy's water as it passes her.
+    gate = "{table.week(1)}/gate"
+    _ = worlds.secretly_either(
+      owner: ann,
+      outsiders: [table.facilitator, cy],
+      () => ann.put(gate, `{"open":[{"from":2,"to":30},{"from":70,"to":80}]}`),
+      () => bo.put(gate, `{"open":[{"from":33,"to":61},{"from":73,"to":83}]}`),
+    )
+    table.watch_until_harvest(cy)
+
+    report = cy.get(table.week(1))
+    expect report.json_at("findings.0.farms") == `["Headgate","Fork"]`
+    expect report.int_at("findings.0.short_hours.size") == 10
+  })
+}
+
+test "nobody upstream can tell that silt was cleared below the last gauge" with scenarios {
+  set_time_limit(5m)
+  season_in_two_worlds(worlds => {
+    table = watering_with_gauge("Fork")
+    (ann, bo) = (table.farmers[0], table.farmers[1])
+    _ = worlds.secretly(
+      owner: bo,
+      outsiders: [table.facilitator, ann],
+      () => bo.post("{table.week(1)}/clearing", `{"reach":"Sandy End"}`),
+    )
+
+    // Water goes down that reach before Ann tries to clear it too.
+    expect table.run(1, 160).status() == 200
+    table.watch_until_harvest(ann)
+  })
+}
+
+test "those who can see that a reach was cleared can't tell who did it" with scenarios {
+  set_time_limit(5m)
+  season_in_two_worlds(worlds => {
+    table = watering_with_gauge("Mill")
+    (ann, bo, cy) = (table.farmers[0], table.farmers[1], table.farmers[2])
+    _ = worlds.secretly_either(
+      owner: ann,
+      outsiders: [table.facilitator, cy],
+      () => ann.post("{table.week(1)}/clearing", `{"reach":"Mill"}`),
+      () => bo.post("{table.week(1)}/clearing", `{"reach":"Mill"}`),
+    )
+    expect cy.get("{table.game}/farm").int_at("silt") == 0
+    table.watch_until_harvest(cy)
+  })
+}
+
+test "the count doesn't show who cast a ballot" with scenarios {
+  set_time_limit(5m)
+  season_in_two_worlds(worlds => {
+    table = new_table("fay", ["ann", "bo", "cy"], `{"name":"Dryford","weeks":2}`)
+    (ann, bo, cy) = (table.farmers[0], table.farmers[1], table.farmers[2])
+    expect cy.post("{table.week(1)}/proposals", all_to_the_mill).status() == 201
+    ballot = `{"proposal":1,"gauges":["Mill"]}`
+    _ = worlds.secretly_either(
+      owner: ann,
+      outsiders: [table.facilitator, cy],
+      () => ann.put("{table.week(1)}/ballot", ballot),
+      () => bo.put("{table.week(1)}/ballot", ballot),
+    )
+    expect ann.get("{table.game}/farm").status() == 200
+    expect table.close_meeting(1).int_at("meeting.proposal_votes.0.votes") == 1
+    table.watch_until_harvest(cy)
   })
 }
 
