@@ -79,31 +79,35 @@ fn Records.judge(self, gauge: Gauge) -> Finding {
 // Returns none if the water wasn't measured at the top of the stretch, or someone had a right to
 // it.
 fn Records.least_honest_reading(self, stretch: [Size], arrival: Int) -> Flow? {
-  silt = uncleared_silt(@week.number - 1)
   var hour = arrival - stretch.sum(reach => @layout.reaches[reach].hours)
   var water = try @measured(@layout.reaches[stretch[0]].upstream, hour)
   for at in stretch {
     reach = @layout.reaches[at]
     if reach.upstream is some(gate) and try @had_turn(gate, hour) { return none }
-    water = carried(@layout, at, water, silt)
+    water = @carried(at, water, hour)
     hour += reach.hours
   }
 
   water
 }
 
-// What reaches the end of reach `at`, of the water that came to its fork.
-fn carried(layout: Layout, at: Size, at_fork: Flow, silt: Silt) -> Flow {
-  reach = layout.reaches[at]
+// What reaches the end of reach `at`, of the water that came to its fork in `hour`.
+fn Records.carried(self, at: Size, at_fork: Flow, hour: Int) -> Flow {
+  reach = @layout.reaches[at]
   var left = at_fork
-  for earlier in layout.reaches[..at] {
+  for earlier in @layout.reaches[..at] {
     if earlier.upstream == reach.upstream { left -= earlier.share_of(left) }
   }
 
-  var water = reach.holds(reach.share_of(left), silt)
-  for _ in 0..reach.hours { water = reach.after_an_hour(water, silt) }
+  var water = reach.holds(reach.share_of(left), @most_silt(hour))
+  for now in hour..hour + reach.hours { water = reach.after_an_hour(water, @most_silt(now)) }
 
   water
+}
+
+// Silt settles between weeks, so water that's on its way then meets less of it at first.
+fn Records.most_silt(self, hour: Int) -> Silt {
+  uncleared_silt(if hour < 0 { @week.number - 2 } else { @week.number - 1 })
 }
 
 // The reading of the gauge at `farm`, or if that's none, the dam's release.

@@ -93,6 +93,12 @@ test "a theft at the end of a week shows in the next week's report" {
   expect findings_after([sandy_end], [late], weeks: 2)[0].short_hours == [10]
 }
 
+test "the next week's silt doesn't excuse a small theft at the end of this one" {
+  // This water spends 11 of its 13 hours in the first week.
+  trickle = Theft { farm: headgate, from: 159, to: 160, percent: 1 }
+  expect findings_after([sandy_end], [trickle], weeks: 2)[0].short_hours == [2]
+}
+
 test "a small theft can hide behind silt that was cleared in secret" {
   trickle = Theft { farm: fork, from: 130, to: 160, percent: 2 }
   expect suspects(findings_after([sandy_end], [trickle])).size == 1

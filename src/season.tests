@@ -3,10 +3,10 @@ import ./board { Board }
 import ./layout { Flow }
 import ./canal { Percent }
 import ./game { Game }
-import ./helpers { DrawnFarms, drawn_village }
+import ./helpers { DrawnFarm, DrawnFarms, drawn_village }
 import ./holding { Opening }
 import ./meeting { Ballot }
-import ./report
+import ./report { Finding }
 import ./rotation { Hour, Release, Rotation, Turn }
 import ./village { Village }
 
@@ -94,9 +94,8 @@ test "a report is short only when a farm that it names took that very water out 
 ) {
   set_time_limit(120s)
   season = play_season(farms, weeks)
-  board = season.board
-  for at, week in board.weeks {
-    for finding in report.findings(board.village, board.weeks.get(at - 1), week) {
+  for at in 0..weeks.size {
+    for finding in season.findings(at) {
       expect finding.is_turn_broken == not finding.short_hours.is_empty()
       for hour in finding.short_hours {
         left_dam = at * 168 + hour - season.travel_hours(finding.gauge)
@@ -106,6 +105,107 @@ test "a report is short only when a farm that it names took that very water out 
       }
     }
   }
+}
+
+fn Season.findings(self, week: Size) -> List<Finding> {
+  report.findings(@board.village, @board.weeks.get(week - 1), @board.weeks[week])
+}
+
+// A gauge's reading in an hour of the season, if it had been bought by then.
+fn Season.reading(self, name: Str, hour: Size) -> Flow? {
+  (try @board.weeks[hour / 168].gauge_at(@board.farm_named(name))).readings[hour % 168]
+}
+
+// The farms above this one, from the top down, as far up as the first that has a gauge in `week`.
+fn Season.farms_above(self, name: Str, week: Size) -> List<Text> {
+  above = @board.village.farms[@board.farm_named(name)].below else return []
+  if @reading(above, week * 168) is none { @farms_above(above, week) + [above] } else { [above] }
+}
+
+// Whether the gauges can judge the water that reached this one in an hour of the season. It has to
+// have been measured at the top of the stretch, and to have passed no farm there in her turn.
+fn Season.can_judge(self, gauge: Str, hour: Size) -> Bool {
+  left_dam = hour - @travel_hours(gauge)
+  farms = @farms_above(gauge, hour / 168)
+  if farms.first() is some(top) and @reading(top, hour) is not none {
+    passed = left_dam + @travel_hours(top)
+    if passed < 0 or @reading(top, passed) is none { return false }
+  } else if left_dam < 0 {
+    return false
+  }
+
+  farms.all(name => {
+    passed = left_dam + @travel_hours(name)
+    not @board.weeks[passed / 168].rotation.is_turn_of(name, passed % 168)
+  })
+}
+
+// The same weeks with no clearing, in which only `thief` may break a turn. Besides the thefts that
+// were drawn, she leaves her gate open by `leak` all the time.
+fn with_one_thief(weeks: DrawnWeeks, thief: u8, leak: Percent) -> DrawnWeeks {
+  weeks.map(week => {
+    var thefts = week.thefts.map(((span, percent)) => (Span { ..span, farm: thief }, percent))
+    thefts.insert(0, (Span { farm: thief, from: 0, hours: 167 }, leak))
+    DrawnWeek { ..week, thefts, clearing: none }
+  })
+}
+
+// What the gauges can show is found by playing the season again with no theft, so this doesn't
+// share the report's arithmetic.
+fn expect_theft_reported(farms: DrawnFarms, weeks: DrawnWeeks, thief: u8, leak: Percent) -> Season {
+  honest = play_season(farms, weeks.map(week => DrawnWeek { ..week, thefts: [], clearing: none }))
+  robbed = play_season(farms, with_one_thief(weeks, thief, leak))
+  for at, week in robbed.board.weeks {
+    findings = robbed.findings(at)
+    expect findings.map(it => robbed.board.farm_named(it.gauge)) == week.gauges.map(it => it.farm)
+    for i, finding in findings {
+      expect finding.farms == robbed.farms_above(finding.gauge, at)
+      judged = List
+        .filled_by(168, hour => hour)
+        .filter(hour => robbed.can_judge(finding.gauge, at * 168 + hour))
+      expect finding.hours_judged == judged.size
+
+      if not finding.farms.has(name_of(robbed.board.village, thief)) {
+        expect not finding.is_turn_broken
+        continue
+      }
+
+      (due, came) = (honest.board.weeks[at].gauges[i].readings, week.gauges[i].readings)
+      expect finding.short_hours == judged.filter(hour => came[hour] < due[hour])
+      expect finding.missing_liters == judged.sum(hour => due[hour] - came[hour])
+      if finding.missing_liters > 0 { expect finding.is_turn_broken }
+    }
+  }
+
+  robbed
+}
+
+test "a theft is reported in each hour that the gauges can show it, and to the liter" (
+  farms: DrawnFarms,
+  weeks: DrawnWeeks,
+  thief: u8,
+  leak: Percent,
+) {
+  set_time_limit(120s)
+  _ = expect_theft_reported(farms, weeks, thief, leak)
+}
+
+// Generated canals seldom have a stretch this long.
+test "one gauge at the end of the longest canal shows a leak at any gate above it" {
+  farms = List.filled(24, DrawnFarm { up: 0, hours: 6, seepage: 0 })
+  var gauges = [false; 24]
+  gauges[23] = true
+  week = DrawnWeek {
+    releases: [],
+    turns: [],
+    keeps_rotation: true,
+    gauges,
+    thefts: [],
+    clearing: none,
+  }
+
+  season = expect_theft_reported(farms, [week, week], u8(each(0..23)), 1)
+  expect season.findings(1)[0].is_turn_broken and season.findings(1)[0].farms.size == 23
 }
 
 test "the fields together never get more of an hour's water than left the dam" (
