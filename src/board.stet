@@ -46,6 +46,9 @@ pub fn Board.hour(self) -> Hour {
   if @phase is :meeting { 0 } else { @weeks[@weeks.size - 1].released.size }
 }
 
+// What left the dam in each hour of the season so far.
+pub spec fn Board.releases(self) -> [Flow] { @weeks.flat_map(week => week.released) }
+
 // A move names its week, so that one which comes late can't land in the next.
 pub fn Board.check_time(self, week: Int, phase: Phase) {
   if @phase is :harvested { fail Refusal.season_is_over }
@@ -124,10 +127,14 @@ pub fn Board.next_release(self) -> Flow {
 pub fn Board.record_hour(edit self, gates: [AtGate]) {
   require @phase is :watering
   claim @village == old @village and @reservoir == old @reservoir - (old self).next_release()
+  claim @releases() == (old self).releases() + [(old self).next_release()]
 
   release = @next_release()
   @reservoir -= release
   @weeks[@weeks.size - 1].record_hour(release, gates)
+  spec last = @weeks.size - 1
+  prove @weeks == (old @weeks)[..last] + [@weeks[last]]
+  prove old @weeks == (old @weeks)[..last] + [(old @weeks)[last]]
   if @hour() == hours_per_week {
     @phase = if @weeks.size == @village.weeks { :harvested } else { :meeting }
   }

@@ -43,6 +43,11 @@ pub spec fn released_ago(releases: [Flow], hours: Int) -> Int {
   if 0 <= hours < releases.size { releases[releases.size - 1 - hours] } else { 0 }
 }
 
+// All that was released, apart from in this many of the latest hours.
+pub spec fn released_before(releases: [Flow], hours: Int) -> Int {
+  if 0 <= hours <= releases.size { releases[..releases.size - hours].sum() } else { 0 }
+}
+
 const silt_at_first = 20
 const silt_per_week = 12
 

@@ -2,14 +2,14 @@
 import json { Json }
 import server/store
 import ./board { Board }
-import ./canal { Canal, released_ago }
+import ./canal { Canal, released_ago, released_before }
 import ./field { Crop, Field, liters_per_mm }
 import ./holding { Harvest, Holding, Openings }
 import ./layout { Flow, Layout, Silt }
 import ./meeting { Ballot, Proposal }
 import ./refusal { Refusal }
 import ./rotation { Hour, Rotation }
-import ./village { Name, Village }
+import ./village { hours_from_dam, Name, Village }
 
 pub type Game { pub readonly board: Board, canal: Canal, holdings: List<Holding> }
   claim @holdings.size == @canal.channels.size == @board.village.farms.size
@@ -18,6 +18,21 @@ pub type Game { pub readonly board: Board, canal: Canal, holdings: List<Holding>
   claim @canal.releases.sum() == @board.village.reservoir_liters - @board.reservoir
   claim @canal.delivered == @holdings.sum(holding => holding.field.received)
 
+  // The canal is always the village's own, and has been sent what the board says was released.
+  // allow(slow-guard): a village has at most 24 farms.
+  claim every at, reach in @canal.layout.reaches { reach.leads_to(@board.village.farms, at) }
+  claim every method {
+    @canal.layout == old @canal.layout and @board.village == old @board.village
+  }
+  claim @canal.releases == @board.releases()
+
+  // No field has had more than left the dam long enough ago to reach it.
+  // allow(slow-guard): a season has at most 24 farms and 2,688 hours.
+  claim every farm, holding in @holdings {
+    holding.field.received
+      <= released_before(@canal.releases, @canal.layout.reaches[farm].travel_hours())
+  }
+
 pub Game is store.Row, Equal
 
 pub fn Game.new(village: Village) -> Game {
@@ -25,6 +40,17 @@ pub fn Game.new(village: Village) -> Game {
 
   holdings = List.filled(village.farms.size, Holding {})
   Game { board: Board(village), canal: Canal(Layout(village)), holdings }
+}
+
+// **In no game has a field had water that can't have traveled there.** This is measured by the
+// village as the facilitator described it, and by the releases that the meeting can read.
+pub proof fn no_field_is_ahead_of_the_water(game: Game, farm: Size) {
+  require farm < game.holdings.size
+
+  claim game.holdings[farm].field.received
+    <= released_before(game.board.releases(), hours_from_dam(game.board.village.farms, farm))
+
+  layout.travel_is_as_described(game.canal.layout, game.board.village.farms, farm)
 }
 
 // What a farmer does in private.
@@ -90,7 +116,13 @@ fn Game.run_hour(edit self) {
   // water takes to reach it.
   claim every farm, holding in @holdings {
     holding.field.received - (old @holdings)[farm].field.received
-      <= released_ago(@canal.releases, @canal.layout.reaches[farm].travel_hours())
+      <= released_ago(@canal.releases, hours_from_dam(@board.village.farms, farm))
+  }
+
+  prove every farm in 0..@holdings.size {
+    @canal.layout.reaches[farm].travel_hours() == hours_from_dam(@board.village.farms, farm)
+  } by {
+    layout.travel_is_as_described(@canal.layout, @board.village.farms, farm)
   }
 
   hour = @board.hour()

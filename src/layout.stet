@@ -1,7 +1,7 @@
 // The shape of the canal, and what each reach does to the water in it. All of this is public.
 // Reach number n ends at the gate of farm number n.
 import server/store
-import ./village { max_farms, Farm, ReachHours, Seepage, Village }
+import ./village { hours_from_dam, max_farms, Farm, ReachHours, Seepage, Village }
 
 // The liters that pass a point in one hour.
 pub type Flow = Int where 0 <= it <= 1_000_000
@@ -61,14 +61,28 @@ pub type Layout { pub readonly reaches: List<Reach> }
 
 pub Layout is store.Row, Equal
 
+// The reach is as long and as leaky as the facilitator said, and starts where she said.
+pub fn Reach.leads_to(self, farms: [Farm], at: Int) -> Bool {
+  0 <= at < farms.size
+    and @hours == farms[at].hours
+    and @seepage == farms[at].seepage
+    and (@upstream is none) == (farms[at].below is none)
+    and @upstream == farms[..at].find_where(farm => farm.name == farms[at].below)
+}
+
+// If they all are, the travel times that a layout keeps are the village's.
+pub proof fn travel_is_as_described(layout: Layout, farms: [Farm], at: Size) {
+  require at < layout.reaches.size, every i, reach in layout.reaches { reach.leads_to(farms, i) }
+  claim layout.reaches[at].travel_hours() == hours_from_dam(farms, at)
+  decreases at
+
+  if layout.reaches[at].upstream is some(above) { travel_is_as_described(layout, farms, above) }
+}
+
 pub fn Layout.new(village: Village) -> Layout {
   // The canal is the one that the facilitator described.
   claim result.reaches.size == village.farms.size
-  claim every at, reach in result.reaches {
-    reach.hours == village.farms[at].hours
-      and (reach.upstream is none) == (village.farms[at].below is none)
-      and if reach.upstream is some(above) { village.farms[at].below == village.farms[above].name }
-  }
+  claim every at, reach in result.reaches { reach.leads_to(village.farms, at) }
 
   farms = village.farms
   served = farms_served(farms)

@@ -34,6 +34,15 @@ pub data Village is Json {
   farms: List<Farm>,
 } where 2 <= farms.size <= max_farms
 
+// How long water takes from the dam to a farm's gate, from the facilitator's own description.
+pub spec fn hours_from_dam(farms: [Farm], at: Int) -> Int {
+  decreases max(at, 0)
+
+  if not 0 <= at < farms.size { return 0 }
+  above = farms[..at].find_where(farm => farm.name == farms[at].below) else return farms[at].hours
+  hours_from_dam(farms, above) + farms[at].hours
+}
+
 // A village as it's asked for, which only needs a name.
 pub data Setup is Json {
   name: Name,
