@@ -25,6 +25,14 @@ pub data Minutes is Json {
   gauges_bought: List<Name>,
 }
 
+pub spec fn votes_for_proposal(ballots: [Ballot], number: Int) -> Int {
+  ballots.count(ballot => ballot.proposal == number)
+}
+
+pub spec fn votes_for_gauge(ballots: [Ballot], farm: Name) -> Int {
+  ballots.count(ballot => ballot.gauges.has(farm))
+}
+
 // `sites` has the farms with no gauge yet. A player who doesn't vote counts as wanting no change.
 pub fn decide(
   ballots: [Ballot],
@@ -35,20 +43,40 @@ pub fn decide(
 ) -> Minutes {
   // **The majority decides,** and nothing else does.
   claim if result.adopted is some(number) {
-    2 * ballots.count(ballot => ballot.proposal == number) > players
+    proposals.any(it => it.number == number) and 2 * votes_for_proposal(ballots, number) > players
   }
 
   claim if result.adopted is none {
-    every it in proposals {
-      2 * ballots.count(ballot => ballot.proposal == it.number) <= players
-    }
+    every it in proposals { 2 * votes_for_proposal(ballots, it.number) <= players }
   }
 
   claim every farm in result.gauges_bought {
-    sites.has(farm) and 2 * ballots.count(ballot => ballot.gauges.has(farm)) > players
+    sites.has(farm) and 2 * votes_for_gauge(ballots, farm) > players
   }
 
   claim gauge_cost * result.gauges_bought.size <= fund
+
+  // A gauge with a majority is only passed over if the money went to others with as many votes.
+  claim every farm in sites {
+    if 2 * votes_for_gauge(ballots, farm) > players and not result.gauges_bought.has(farm) {
+      gauge_cost * (result.gauges_bought.size + 1) > fund and every other in result.gauges_bought {
+        votes_for_gauge(ballots, other) >= votes_for_gauge(ballots, farm)
+      }
+    }
+  }
+
+  claim if sites.all_distinct(it => it) { result.gauges_bought.all_distinct(it => it) }
+
+  // The counts that are announced are the true ones.
+  claim result.players == players
+  claim result.proposal_votes.size == proposals.size and result.gauge_votes.size == sites.size
+  claim every at, it in result.proposal_votes {
+    it.proposal == proposals[at].number and it.votes == votes_for_proposal(ballots, it.proposal)
+  }
+
+  claim every at, it in result.gauge_votes {
+    it.farm == sites[at] and it.votes == votes_for_gauge(ballots, it.farm)
+  }
 
   proposal_votes = proposals.map(it => {
     ProposalVotes {
