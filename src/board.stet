@@ -3,10 +3,10 @@ import json { Json }
 import server/store
 import ./canal { AtGate }
 import ./layout { Flow }
-import ./meeting { Ballot, gauge_cost, Proposal }
+import ./meeting { Ballot, gauge_cost, Proposal, votes_for_gauge, votes_for_proposal }
 import ./refusal { Refusal }
 import ./rotation { Hour, hours_per_week, Rotation }
-import ./village { Name, Village, Weeks }
+import ./village { Farm, Name, Village, Weeks }
 import ./week { Week }
 
 pub type Phase = meeting | watering | harvested
@@ -23,10 +23,15 @@ pub type Board {
   pub readonly proposals: List<Proposal> = [],  // Those of the meeting that's open.
   pub readonly weeks: List<Week> = [],          // One for each meeting that has closed.
 }
+  // A ballot names a gauge's farm, so a repeated name could get two gauges for the price of one.
+  // allow(slow-guard): a village has at most 24 farms.
+  claim @village.has_distinct_names()
+  claim every method except [close_meeting] { @keeps_decisions_of(old self) }
 
 pub Board is store.Row, Equal
 
 pub fn Board.new(village: Village) -> Board {
+  require village.has_distinct_names()
   claim result.village == village and result.reservoir == village.reservoir_liters
 
   Board {
@@ -94,12 +99,51 @@ pub fn Board.check_ballot(self, week: Int, ballot: Ballot) {
   }
 }
 
+// The rotation, the gauges and the fund are as they were.
+pub spec fn Board.keeps_decisions_of(self, earlier: Board) -> Bool {
+  @rotation == earlier.rotation
+    and @fund == earlier.fund
+    and every farm: Size { @has_gauge(farm) == earlier.has_gauge(farm) }
+}
+
+// **The rotation, the gauges and the fund have changed just as the ballots say.**
+pub spec fn Board.obeys_vote(self, earlier: Board, ballots: [Ballot], players: Int) -> Bool {
+  carried =
+    earlier.proposals.first_where(it => 2 * votes_for_proposal(ballots, it.number) > players)
+  farms = earlier.village.farms
+  bought = range_list(0, farms.size).count(at => @has_gauge(at) and not earlier.has_gauge(at))
+  @rotation == (carried?.rotation else earlier.rotation)
+    and @fund == earlier.fund - gauge_cost * bought
+    and every at, farm in farms {
+      is_wanted = 2 * votes_for_gauge(ballots, farm.name) > players
+      if @has_gauge(at) {
+        earlier.has_gauge(at) or is_wanted
+      } else {
+        not earlier.has_gauge(at) and (not is_wanted or @fund < gauge_cost)
+      }
+    }
+}
+
 pub fn Board.close_meeting(edit self, week: Int, ballots: [Ballot], players: Size) {
   claim @village == old @village and @reservoir == old @reservoir
+  claim succeeds == (old @phase is :meeting and week == old @weeks.size + 1)
+  claim if fails { identical(self, old self) } else { @obeys_vote(old self, ballots, players) }
+
+  // The week's turns will be judged by the rotation that was agreed.
+  claim if succeeds { @weeks.last()?.rotation == @rotation }
 
   @check_time(week, :meeting)
   var sites = List<Name>()
   for at, farm in @village.farms {
+    invariant sites.all_distinct(it => it)
+    invariant every name in sites {
+      any i in 0..at { @village.farms[i].name == name }
+    }
+
+    invariant every i in 0..@village.farms.size {
+      sites.has(@village.farms[i].name) == (i < at and not @has_gauge(i))
+    }
+
     if not @has_gauge(at) { sites.push(farm.name) }
   }
 
@@ -109,12 +153,45 @@ pub fn Board.close_meeting(edit self, week: Int, ballots: [Ballot], players: Siz
 
   var gauged = List<Size>()
   for at, farm in @village.farms {
+    invariant every i: Size {
+      gauged.has(i)
+        == (i < at
+          and ((old self).has_gauge(i) or minutes.gauges_bought.has(@village.farms[i].name)))
+    }
+
     if @has_gauge(at) or minutes.gauges_bought.has(farm.name) { gauged.push(at) }
   }
 
   @weeks.push(Week(week, minutes, @rotation, gauged))
   @proposals.clear()
   @phase = :watering
+
+  spec farms = @village.farms
+  prove every at in 0..farms.size { @has_gauge(at) == gauged.has(at) }
+  prove every at in 0..farms.size {
+    (@has_gauge(at) and not (old self).has_gauge(at)) == minutes.gauges_bought.has(farms[at].name)
+  }
+
+  proof one_farm_for_each_name(farms, minutes.gauges_bought)
+  prove range_list(0, farms.size).count(at => @has_gauge(at) and not (old self).has_gauge(at))
+    == minutes.gauges_bought.size
+}
+
+proof fn one_farm_for_each_name(farms: [Farm], names: [Name]) {
+  require farms.all_distinct(farm => farm.name) and names.all_distinct(it => it)
+  require every name in names { farms.any(farm => farm.name == name) }
+  claim range_list(0, farms.size).count(at => names.has(farms[at].name)) == names.size
+
+  last = names.last() else return
+  others = names[..names.size - 1]
+  one_farm_for_each_name(farms, others)
+  found = farms.find_where(farm => farm.name == last) else return
+  count_differs_at(
+    range_list(0, farms.size),
+    found,
+    at => others.has(farms[at].name),
+    at => names.has(farms[at].name),
+  )
 }
 
 // The dam follows the rotation for as long as the reservoir lasts.

@@ -33,6 +33,8 @@ pub type Game { pub readonly board: Board, canal: Canal, holdings: List<Holding>
       <= released_before(@canal.releases, @canal.layout.reaches[farm].travel_hours())
   }
 
+  claim every method except [close_meeting] { @board.keeps_decisions_of(old @board) }
+
 pub Game is store.Row, Equal
 
 pub fn Game.new(village: Village) -> Game {
@@ -94,8 +96,23 @@ pub fn Game.propose(edit self, week: Int, author: Name?, rotation: Rotation) -> 
   @board.propose(week, author, rotation)
 }
 
+pub spec fn Game.ballots_of(self, voters: [Int]) -> [Ballot] {
+  voters.filter_map(farm => if 0 <= farm < @holdings.size { @holdings[farm].ballot } else { none })
+}
+
 // `voters` has the farms that have a player.
 pub fn Game.close_meeting(edit self, week: Int, voters: [Size]) {
+  claim succeeds == (old @board.phase is :meeting and week == old @board.weeks.size + 1)
+  claim if fails { identical(self, old self) }
+  claim if succeeds {
+    @board.obeys_vote(old @board, (old self).ballots_of(voters), voters.size)
+  }
+
+  // No ballot is left to be counted again next week.
+  claim if succeeds {
+    every holding in @holdings { holding.ballot is none }
+  }
+
   @board.close_meeting(week, voters.filter_map(farm => @holdings[farm].ballot), voters.size)
   for farm, edit holding in @holdings {
     holding.start_week(@board.village.farms[farm].name, @board.rotation)

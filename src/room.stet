@@ -16,6 +16,16 @@ type Seat = invited(code: Text) | taken(member: Text) | left
 pub type Room { pub readonly facilitator: Text, seats: List<Seat>, game: Game }
   claim @seats.size == @game.board.village.farms.size
 
+  // Nobody has two votes, and the facilitator has none.
+  // allow(slow-guard): a village has at most 24 farms.
+  claim every at, seat in @seats {
+    if seat is :taken(member) {
+      member != @facilitator and every earlier in 0..at { @seats[earlier] != seat }
+    }
+  }
+
+  claim every method except [close_meeting] { @game.board.keeps_decisions_of(old @game.board) }
+
 pub Room is store.Row, Equal
 
 pub data RoomIndexes {
@@ -83,7 +93,14 @@ pub fn Room.farm_name(self, member: Str) -> Name? {
   @game.board.village.farms[try @farm_of(member)].name
 }
 
+// The farms that have a player now.
+pub spec fn Room.voters(self) -> [Int] {
+  range_list(0, @seats.size).filter(farm => @seats.get(farm) is some(:taken(_)))
+}
+
 pub fn Room.played_farms(self) -> List<Size> {
+  claim result == @voters()
+
   var farms = List<Size>()
   for farm, seat in @seats {
     if seat is :taken(_) { farms.push(farm) }
@@ -140,6 +157,13 @@ pub fn Room.propose(edit self, member: Str, week: Int, rotation: Rotation) -> Pr
 
 pub fn Room.close_meeting(edit self, member: Str, week: Int) {
   claim member == @facilitator or identical(self, old self)
+  claim if fails { identical(self, old self) }
+
+  // **The meeting does what most of its players voted for.** Each has one ballot: her farm's.
+  spec voters = (old self).voters()
+  claim if succeeds {
+    @game.board.obeys_vote(old @game.board, (old @game).ballots_of(voters), voters.size)
+  }
 
   @check_facilitator(member)
   @game.close_meeting(week, @played_farms())

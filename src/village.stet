@@ -34,6 +34,12 @@ pub data Village is Json {
   farms: List<Farm>,
 } where 2 <= farms.size <= max_farms
 
+pub fn Village.has_distinct_names(self) -> Bool {
+  every at, farm in @farms {
+    every earlier in 0..at { @farms[earlier].name != farm.name }
+  }
+}
+
 // How long water takes from the dam to a farm's gate, from the facilitator's own description.
 pub spec fn hours_from_dam(farms: [Farm], at: Int) -> Int {
   decreases max(at, 0)
@@ -67,6 +73,8 @@ const usual_farms: List<Farm> = [
 ]
 
 pub fn Setup.village(self) -> Village {
+  claim if succeeds { result.has_distinct_names() }
+
   farms = @farms else usual_farms
   if not 2 <= farms.size <= max_farms { fail BadSetup.farm_count }
   for at, farm in farms {
