@@ -26,6 +26,10 @@ pub type Board {
   // A ballot names a gauge's farm, so a repeated name could get two gauges for the price of one.
   // allow(slow-guard): a village has at most 24 farms.
   claim @village.has_distinct_names()
+  claim if @phase is :watering {
+    @weeks.last() is some(week) and week.released.size < hours_per_week
+  }
+
   claim every method except [close_meeting] { @keeps_decisions_of(old self) }
 
 pub Board is store.Row, Equal
@@ -201,18 +205,47 @@ pub fn Board.next_release(self) -> Flow {
   min(@rotation.release_at(@hour()), @reservoir)
 }
 
+// What the dam releases in some hours of a week, if the reservoir holds `liters` when they begin.
+pub spec fn dam_releases(rotation: Rotation, liters: Int, from: Int, to: Int) -> [Int] {
+  decreases max(to, 0)
+
+  if not 0 <= from < to <= hours_per_week { return [] }
+  so_far = dam_releases(rotation, liters, from, to - 1)
+  so_far + [min(rotation.release_at(to - 1), liters - so_far.sum())]
+}
+
+// This is the `earlier` board with its week run up to the hour `until`. That settles everything on
+// it, except what the gauges read in those hours.
+pub spec fn Board.is_after_watering(self, earlier: Board, until: Int) -> Bool {
+  last = earlier.weeks.size - 1
+  if last < 0 or @weeks.size != earlier.weeks.size { return false }
+
+  (week, was) = (@weeks[last], earlier.weeks[last])
+  added = dam_releases(earlier.rotation, earlier.reservoir, was.released.size, until)
+  next: Phase = if @weeks.size == @village.weeks { :harvested } else { :meeting }
+  (@village, @fund, @rotation, @proposals)
+      == (earlier.village, earlier.fund, earlier.rotation, earlier.proposals)
+    and @weeks[..last] == earlier.weeks[..last]
+    and week.continues(was)
+    and week.released == was.released + added
+    and week.released.size == until
+    and @reservoir == earlier.reservoir - added.sum()
+    and @phase == if until < hours_per_week { :watering } else { next }
+}
+
 pub fn Board.record_hour(edit self, gates: [AtGate]) {
   require @phase is :watering
+  claim @is_after_watering(old self, (old self).hour() + 1)
   claim @village == old @village and @reservoir == old @reservoir - (old self).next_release()
   claim @releases() == (old self).releases() + [(old self).next_release()]
 
   release = @next_release()
   @reservoir -= release
-  @weeks[@weeks.size - 1].record_hour(release, gates)
-  spec last = @weeks.size - 1
+  last = @weeks.size - 1
+  @weeks[last].record_hour(release, gates)
   prove @weeks == (old @weeks)[..last] + [@weeks[last]]
   prove old @weeks == (old @weeks)[..last] + [(old @weeks)[last]]
-  if @hour() == hours_per_week {
+  if @weeks[last].released.size == hours_per_week {
     @phase = if @weeks.size == @village.weeks { :harvested } else { :meeting }
   }
 }

@@ -71,6 +71,7 @@ pub fn Canal.flow(edit self, release: Flow, openings: [Percent]) -> List<AtGate>
   require openings.size == @channels.size
   claim @layout == old @layout and @releases == old @releases + [release]
   claim result.size == openings.size
+  claim every at, gate in result { gate.arrived == (old @channels)[at].parcels.last() }
   claim @delivered == old @delivered + result.sum(gate => gate.taken)
   claim every at, gate in result { gate.taken == gate.arrived * openings[at] / 100 }
 
@@ -88,6 +89,7 @@ pub fn Canal.flow(edit self, release: Flow, openings: [Percent]) -> List<AtGate>
       == @delivered + @lost + @spilled + @channels.sum(it => it.parcels.sum()) + waiting.sum()
     invariant @delivered == old @delivered + gates.sum(gate => gate.taken)
     invariant every i, gate in gates { gate.taken == gate.arrived * openings[i] / 100 }
+    invariant every i, gate in gates { gate.arrived == (old @channels)[i].parcels.last() }
     invariant waiting[0] <= release
     invariant every i, gate in gates {
       waiting[i + 1] <= gate.arrived <= released_ago(@releases, @layout.reaches[i].travel_hours())

@@ -35,6 +35,9 @@ pub type Game { pub readonly board: Board, canal: Canal, holdings: List<Holding>
 
   claim every method except [close_meeting] { @board.keeps_decisions_of(old @board) }
 
+  // Each of these says what it puts on the board.
+  claim every method except [propose, close_meeting, run, run_hour] { @board == old @board }
+
 pub Game is store.Row, Equal
 
 pub fn Game.new(village: Village) -> Game {
@@ -93,6 +96,8 @@ pub fn Game.play(edit self, farm: Size, move: Move) {
 }
 
 pub fn Game.propose(edit self, week: Int, author: Name?, rotation: Rotation) -> Proposal {
+  claim before Board.propose(_, _, named, proposed) { named == author and proposed == rotation }
+
   @board.propose(week, author, rotation)
 }
 
@@ -108,6 +113,11 @@ pub fn Game.close_meeting(edit self, week: Int, voters: [Size]) {
     @board.obeys_vote(old @board, (old self).ballots_of(voters), voters.size)
   }
 
+  // The count is handed those ballots, and nothing else that's private.
+  claim before Board.close_meeting(_, _, ballots, players) {
+    ballots == (old self).ballots_of(voters) and players == voters.size
+  }
+
   // No ballot is left to be counted again next week.
   claim if succeeds {
     every holding in @holdings { holding.ballot is none }
@@ -121,14 +131,55 @@ pub fn Game.close_meeting(edit self, week: Int, voters: [Size]) {
 
 // Runs the week up to the hour `until`. That isn't a count of hours, so a repeat runs none twice.
 pub fn Game.run(edit self, week: Int, until: Hour) {
+  spec earlier = old @board
+  claim succeeds
+    == (earlier.phase is :watering and week == earlier.weeks.size and earlier.hour() <= until)
+  claim if fails { identical(self, old self) }
+
+  // **The board gains those hours, each once, and its gauges' readings of them.**
+  claim if succeeds { @board.is_after_watering(earlier, until) }
+  claim never uses Board.record_hour except [Game.run_hour]
+
   @board.check_time(week, :watering)
   if until < @board.hour() { fail Refusal.hour_is_past }
-  for _ in @board.hour()..until { @run_hour() }
+  for hour in @board.hour()..until {
+    invariant @board.is_after_watering(old @board, hour)
+
+    @run_hour()
+  }
 
   if @board.phase is :meeting { @canal.settle_silt() }
 }
 
+// **Running the water shows the meeting nothing but what its gauges read.** Take any two games with
+// the same board, whatever their gates, silt and fields. A run is refused in the same way in both,
+// or else leaves boards that can differ only if the gauges do, even at the week's end or the
+// harvest.
+pub fn run_shows_only_gauges(edit one: Game, edit other: Game, week: Int, until: Hour) -> Bool
+    fails nothing {
+  require one.board == other.board
+  claim result
+
+  if refusal_of(() => one.run(week, until)) != refusal_of(() => other.run(week, until)) {
+    return false
+  }
+
+  one.board == other.board or one.board.weeks.last()?.gauges != other.board.weeks.last()?.gauges
+}
+
+fn refusal_of(attempt: fn() fails Refusal) -> Refusal? {
+  attempt() catch refusal { return refusal }
+  none
+}
+
 fn Game.run_hour(edit self) {
+  claim @board.is_after_watering(old @board, (old @board).hour() + 1)
+
+  // A gauge reads the water that has come to the end of its reach, before the gate takes any.
+  claim every gauge in @board.weeks[@board.weeks.size - 1].gauges {
+    gauge.readings.last() == (old @canal).channels[gauge.farm].parcels.last()
+  }
+
   // **No field gets water early.** In any hour, it gets no more than was released as long ago as
   // water takes to reach it.
   claim every farm, holding in @holdings {

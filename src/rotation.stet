@@ -22,6 +22,8 @@ pub data Rotation is Json { releases: List<Release>, turns: List<Turn> }
 
 // Where releases overlap, the largest applies.
 pub fn Rotation.release_at(self, hour: Hour) -> Flow {
+  claim never panics
+
   var largest: Flow = 0
   for release in @releases {
     if release.from <= hour < release.to { largest = max(largest, release.liters_per_hour) }

@@ -122,6 +122,11 @@ fn Season.farms_above(self, name: Str, week: Size) -> List<Text> {
   if @reading(above, week * 168) is none { @farms_above(above, week) + [above] } else { [above] }
 }
 
+fn Season.is_above(self, upper: Str, name: Str) -> Bool {
+  above = @board.village.farms[@board.farm_named(name)].below else return false
+  above == upper or @is_above(upper, above)
+}
+
 // Whether the gauges can judge the water that reached this one in an hour of the season. It has to
 // have been measured at the top of the stretch, and to have passed no farm there in her turn.
 fn Season.can_judge(self, gauge: Str, hour: Size) -> Bool {
@@ -188,6 +193,28 @@ test "a theft is reported in each hour that the gauges can show it, and to the l
 ) {
   set_time_limit(120s)
   _ = expect_theft_reported(farms, weeks, thief, leak)
+}
+
+test "a farm with no gauge below it leaves no trace on the board, whatever it takes or clears" (
+  farms: DrawnFarms,
+  weeks: DrawnWeeks,
+  thief: u8,
+  leak: Percent,
+  cleared: u8,
+) {
+  set_time_limit(120s)
+  honest = play_season(farms, weeks.map(week => DrawnWeek { ..week, thefts: [], clearing: none }))
+  village = honest.board.village
+  gauged = honest.board.weeks[weeks.size - 1].gauges.map(gauge => village.farms[gauge.farm].name)
+  if gauged.any(name => honest.is_above(name_of(village, thief), name)) { return }
+
+  var secret = with_one_thief(weeks, thief, leak)
+  reach = name_of(village, cleared)
+  if not gauged.any(name => name == reach or honest.is_above(reach, name)) {
+    for edit week in secret { week.clearing = (0, cleared) }
+  }
+
+  expect play_season(farms, secret).board == honest.board
 }
 
 // Generated canals seldom have a stretch this long.

@@ -32,6 +32,15 @@ pub fn Week.gauge_at(self, farm: Size) -> read Gauge? {
   @gauges.first_where(gauge => gauge.farm == farm)
 }
 
+// It's the same week with the same gauges, and none of their readings has been rewritten.
+pub spec fn Week.continues(self, earlier: Week) -> Bool {
+  (@number, @minutes, @rotation) == (earlier.number, earlier.minutes, earlier.rotation)
+    and @gauges.size == earlier.gauges.size
+    and every at, gauge in earlier.gauges {
+      gauge.farm == @gauges[at].farm and gauge.readings.is_prefix_of(@gauges[at].readings)
+    }
+}
+
 pub fn Week.record_hour(edit self, release: Flow, gates: [AtGate]) {
   // **The record gains the dam's release and each gauge's reading,** and nothing else.
   claim identical(self, Week { ..old self, gauges: @gauges, released: @released })
