@@ -96,6 +96,14 @@ pub fn Board.propose(edit self, week: Int, author: Name?, rotation: Rotation) ->
 }
 
 pub fn Board.check_ballot(self, week: Int, ballot: Ballot) {
+  claim succeeds
+    == (@phase is :meeting
+      and week == @weeks.size + 1
+      and (ballot.proposal is none or @proposals.any(it => it.number == ballot.proposal))
+      and every name in ballot.gauges {
+        any at, farm in @village.farms { farm.name == name and not @has_gauge(at) }
+      })
+
   @check_time(week, :meeting)
   if ballot.proposal is some(number) { _ = @proposal(number) }
   for name in ballot.gauges {

@@ -65,12 +65,48 @@ pub type Move =
   | set_gate(week: Int, openings: Openings)
   | clear_silt(week: Int, reach: Name)
 
+// This reads only the board and the farmer's own holding.
+spec fn Game.allows(self, farm: Size, move: Move) -> Bool {
+  holding = @holdings.get(farm) else return false
+  is_watering = @board.phase is :watering
+  match move {
+    :plant(_) => @board.releases().is_empty()
+    :vote(week, ballot) => @board.check_ballot(week, ballot) succeeds
+    :set_gate(week, _) => is_watering and week == @board.weeks.size
+    :clear_silt(week, name) => is_watering
+      and week == @board.weeks.size
+      and not holding.weeks_worked.has(week)
+      and @board.village.farms.any(it => it.name == name)
+  }
+}
+
+spec fn Game.records(self, earlier: Game, farm: Size, move: Move) -> Bool {
+  was = earlier.holdings.get(farm) else return false
+  now = @holdings.get(farm) else return false
+  match move {
+    :plant(crop) => now == Holding { ..was, field: now.field } and now.field.crop == crop
+    :vote(_, ballot) => now == Holding { ..was, ballot }
+    :set_gate(_, openings) => now == Holding { ..was, gate: openings }
+    :clear_silt(week, name) => now == Holding { ..was, weeks_worked: now.weeks_worked }
+      and now.weeks_worked == was.weeks_worked + [week]
+      and every at, it in @board.village.farms {
+        @canal.channels[at].silt
+          == if it.name == name { 0 } else { earlier.canal.channels.get(at)?.silt else 0 }
+      }
+  }
+}
+
 pub fn Game.play(edit self, farm: Size, move: Move) {
   require farm < @holdings.size
 
   // **A private move leaves no trace** on the board, or in anyone else's holding.
   claim identical(@board, old @board)
   claim every other, holding in @holdings { other == farm or holding == (old @holdings)[other] }
+  claim move is :clear_silt(_, _) or @canal == old @canal
+
+  // **A fair move is recorded as it was made,** and any other does nothing.
+  claim succeeds == (old self).allows(farm, move)
+  claim if succeeds { @records(old self, farm, move) } else { identical(self, old self) }
 
   match move {
     :plant(crop) => {
@@ -96,6 +132,7 @@ pub fn Game.play(edit self, farm: Size, move: Move) {
 }
 
 pub fn Game.propose(edit self, week: Int, author: Name?, rotation: Rotation) -> Proposal {
+  claim identical(self, Game { ..old self, board: @board })
   claim before Board.propose(_, _, named, proposed) { named == author and proposed == rotation }
 
   @board.propose(week, author, rotation)
@@ -111,6 +148,11 @@ pub fn Game.close_meeting(edit self, week: Int, voters: [Size]) {
   claim if fails { identical(self, old self) }
   claim if succeeds {
     @board.obeys_vote(old @board, (old self).ballots_of(voters), voters.size)
+  }
+
+  claim @canal == old @canal
+  claim every farm, was in old @holdings {
+    @holdings[farm].field == was.field and @holdings[farm].weeks_worked == was.weeks_worked
   }
 
   // The count is handed those ballots, and nothing else that's private.
@@ -139,11 +181,13 @@ pub fn Game.run(edit self, week: Int, until: Hour) {
   // **The board gains those hours, each once, and its gauges' readings of them.**
   claim if succeeds { @board.is_after_watering(earlier, until) }
   claim never uses Board.record_hour except [Game.run_hour]
+  claim every farm, was in old @holdings { @holdings[farm].keeps_choices_of(was) }
 
   @board.check_time(week, :watering)
   if until < @board.hour() { fail Refusal.hour_is_past }
   for hour in @board.hour()..until {
     invariant @board.is_after_watering(old @board, hour)
+    invariant every farm, was in old @holdings { @holdings[farm].keeps_choices_of(was) }
 
     @run_hour()
   }
@@ -174,6 +218,14 @@ fn refusal_of(attempt: fn() fails Refusal) -> Refusal? {
 
 fn Game.run_hour(edit self) {
   claim @board.is_after_watering(old @board, (old @board).hour() + 1)
+
+  // Each field gets the part of what came to its gate that its own farmer's plan asks for.
+  claim every farm, was in old @holdings {
+    arrived = (old @canal).channels[farm].parcels.last() else 0
+    @holdings[farm].keeps_choices_of(was)
+      and @holdings[farm].field.received
+        == was.field.received + arrived * was.opening_at((old @board).hour()) / 100
+  }
 
   // A gauge reads the water that has come to the end of its reach, before the gate takes any.
   claim every gauge in @board.weeks[@board.weeks.size - 1].gauges {

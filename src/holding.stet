@@ -22,6 +22,12 @@ pub data Holding {
   weeks_worked: List<Int> = [],
 }
 
+// What the farmer chose is as it was.
+pub spec fn Holding.keeps_choices_of(self, earlier: Holding) -> Bool {
+  (@field.crop, @ballot, @gate, @weeks_worked)
+    == (earlier.field.crop, earlier.ballot, earlier.gate, earlier.weeks_worked)
+}
+
 // Until its farmer says otherwise, a gate is open in its turns and at no other time.
 pub fn Holding.start_week(edit self, farm: Str, rotation: Rotation) {
   claim @field == old @field
@@ -34,6 +40,13 @@ pub fn Holding.start_week(edit self, farm: Str, rotation: Rotation) {
 
 // Where openings overlap, the widest applies.
 pub fn Holding.opening_at(self, hour: Hour) -> Percent {
+  claim never panics
+  claim every it in @gate {
+    if it.from <= hour < it.to { result >= it.percent }
+  }
+
+  claim result == 0 or @gate.any(it => it.from <= hour < it.to and it.percent == result)
+
   var widest: Percent = 0
   for opening in @gate {
     if opening.from <= hour < opening.to { widest = max(widest, opening.percent) }
