@@ -5,6 +5,7 @@ import server/verbs { Verbs }
 import ./field { Crop }
 import ./game { Farmstead }
 import ./holding { Openings }
+import ./room { Room }
 import ./rooms
 import ./village { Name, Weeks }
 
@@ -16,6 +17,8 @@ pub fn add_routes(edit router: http.Router<Text>) {
 }
 
 fn show(caller: SignedIn<Text>, request: Request, id: Str) -> Farmstead {
+  claim before Room.farmstead(_, member) { member == caller.id }
+
   rooms.read(request, id, room => room.farmstead(caller.id))
 }
 

@@ -289,6 +289,12 @@ pub fn Game.farmstead(self, farm: Size) -> Farmstead {
   }
 }
 
+// The two agree in one farm's holding, and in the silt that she can see from her gate.
+pub spec fn Game.has_same_farm(self, other: Game, farm: Int) -> Bool {
+  @holdings.get(farm) == other.holdings.get(farm)
+    and @canal.channels.get(farm)?.silt == other.canal.channels.get(farm)?.silt
+}
+
 // Nothing of a neighbor's holding shows in it.
 pub proof fn farmstead_hides_neighbors(a: Game, b: Game, farm: Size) {
   require farm < a.holdings.size and farm < b.holdings.size

@@ -143,6 +143,14 @@ pub fn Room.farmstead(self, member: Str) -> Farmstead {
   @game.farmstead(@own_farm(member))
 }
 
+// The two agree in all that the member may know: who sits where, the board, and her own farm.
+pub spec fn Room.looks_the_same_to(self, member: Str, other: Room) -> Bool {
+  (@facilitator, @seats, @game.board) == (other.facilitator, other.seats, other.game.board)
+    and every farm, seat in @seats {
+      if seat is :taken(player) and player == member { @game.has_same_farm(other.game, farm) }
+    }
+}
+
 pub fn Room.play(edit self, member: Str, move: Move) {
   // A member plays only the farm that she sits at.
   claim before Game.play(_, farm, _) { (old @seats)[farm] == :taken(member) }

@@ -35,6 +35,8 @@ pub fn change(
 }
 
 pub fn play(request: Request, caller: SignedIn<Text>, id: Str, move: Move) -> Response {
+  claim before Room.play(_, member, played) { member == caller.id and played == move }
+
   change(request, caller, id, room => {
     room.play(caller.id, move)
     http.empty(204)

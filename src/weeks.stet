@@ -4,6 +4,7 @@ import server/http { Created, Reply, Request, Response, SignedIn }
 import server/verbs { Verbs }
 import ./forecast { Forecast }
 import ./meeting { Ballot }
+import ./room { Room }
 import ./rooms
 import ./rotation { Hour, Rotation }
 import ./views { WeekReport }
@@ -44,6 +45,8 @@ fn vote(
 }
 
 fn close_meeting(caller: SignedIn<Text>, request: Request, id: Str, week: Weeks) -> Response {
+  claim before Room.close_meeting(_, member, _) { member == caller.id }
+
   rooms.change(request, caller, id, room => {
     room.close_meeting(caller.id, week)
     http.json_of(200, views.week_report(room.board(caller.id), week))
@@ -53,6 +56,8 @@ fn close_meeting(caller: SignedIn<Text>, request: Request, id: Str, week: Weeks)
 data Run is Json { until: Hour }
 
 fn run(caller: SignedIn<Text>, request: Request, id: Str, week: Weeks, asked: Run) -> Response {
+  claim before Room.run(_, member, _, _) { member == caller.id }
+
   rooms.change(request, caller, id, room => {
     room.run(caller.id, week, asked.until)
     http.json_of(200, views.week_report(room.board(caller.id), week))
