@@ -182,11 +182,18 @@ pub fn Game.run(edit self, week: Int, until: Hour) {
   claim if succeeds { @board.is_after_watering(earlier, until) }
   claim never uses Board.record_hour except [Game.run_hour]
   claim every farm, was in old @holdings { @holdings[farm].keeps_choices_of(was) }
+  claim if succeeds {
+    @canal.releases.size == old @canal.releases.size + until - earlier.hour()
+  }
+
+  claim if until == earlier.hour() { @holdings == old @holdings }
 
   @board.check_time(week, :watering)
   if until < @board.hour() { fail Refusal.hour_is_past }
   for hour in @board.hour()..until {
     invariant @board.is_after_watering(old @board, hour)
+    invariant @canal.releases.size == old @canal.releases.size + hour - (old @board).hour()
+    invariant if hour == (old @board).hour() { @holdings == old @holdings }
     invariant every farm, was in old @holdings { @holdings[farm].keeps_choices_of(was) }
 
     @run_hour()
@@ -250,6 +257,21 @@ fn Game.run_hour(edit self) {
   for farm, edit holding in @holdings { holding.pass_hour(gates[farm].taken) }
 
   @board.record_hour(gates)
+}
+
+// How far the season has got: the meetings that have closed, and the hours that have been run.
+pub fn Game.clock(self) -> (Size, Size) { (@board.weeks.size, @canal.releases.size) }
+
+// Whether the moves that a farm had made in the `earlier` game still stand. The end of a meeting
+// uses up her ballot and resets her gate, and only the hours change her field.
+pub fn Game.keeps_moves(self, earlier: Game, farm: Size) -> Bool {
+  was = earlier.holdings.get(farm) else return true
+  now = @holdings.get(farm) else return false
+  has_met = @board.weeks.size > earlier.board.weeks.size
+  has_run = @canal.releases.size > earlier.canal.releases.size
+  (now.field.crop == was.field.crop and now.weeks_worked == was.weeks_worked)
+    and (has_met or (now.ballot == was.ballot and now.gate == was.gate))
+    and (has_run or now.field == was.field)
 }
 
 // What a farmer sees of her own farm.

@@ -14,15 +14,12 @@ import ./farms
 import ./games
 import ./privacy
 import ./room { Room }
-import ./rooms
 import ./weeks
 import ./state { database }
 
-// Only these routes reach a farm or keep the time, and each claims that it acts as its caller.
+// Only this route reads a farm, and it claims to ask as its caller. `State.rules` covers the
+// writes.
 claim never uses Room.farmstead except [farms.show]
-claim never uses Room.play except [rooms.play]
-claim never uses Room.close_meeting except [weeks.close_meeting]
-claim never uses Room.run except [weeks.run]
 
 fn add_routes(edit router: http.Router<Text>) {
   accounts.add_routes(edit router)

@@ -36,9 +36,24 @@ pub data RoomIndexes {
 
 pub RoomIndexes is store.Indexes<Text, Room> {
   fn add_keys(edit self, _id: Text, room: Room) {
+    claim every member: Text {
+      @facilitator.has(member) == ((old @facilitator).has(member) or member == room.facilitator)
+    }
+
+    claim every member: Text {
+      @person.has(member) == ((old @person).has(member) or room.has_person(member))
+    }
+
     @facilitator.add(room.facilitator)
     @person.add(room.facilitator)
-    for seat in room.seats {
+    for at, seat in room.seats {
+      invariant every member: Text {
+        @person.has(member)
+          == ((old @person).has(member)
+            or member == room.facilitator
+            or room.seats[..at].has(:taken(member)))
+      }
+
       match seat {
         :invited(code) => @invitation.add_unique(code)
         :taken(member) => @person.add(member)
@@ -182,4 +197,16 @@ pub fn Room.run(edit self, member: Str, week: Int, until: Hour) {
 
   @check_facilitator(member)
   @game.run(week, until)
+}
+
+// The last two are for `State.rules`, which asks them of each change that `member` makes.
+pub fn Room.keeps_others_moves(self, earlier: Room, member: Str) -> Bool {
+  every farm, seat in earlier.seats {
+    (seat is :taken(player) and player == member) or @game.keeps_moves(earlier.game, farm)
+  }
+}
+
+pub fn Room.keeps_time(self, earlier: Room, member: Str) -> Bool {
+  (now, was) = (@game.clock(), earlier.game.clock())
+  if member == earlier.facilitator { now.0 >= was.0 and now.1 >= was.1 } else { now == was }
 }

@@ -12,33 +12,34 @@ pub fn read<T: Owned + Copy>(request: Request, id: Str, look: fn(Room) -> T fail
   )
 }
 
+// `act` is given the member that the change is made for, whom `State.rules` holds to account.
 pub fn write(
   request: Request,
   caller: SignedIn<Text>,
-  act: fn(edit State) -> Response fails Refusal,
+  act: fn(edit State, Str) -> Response fails Refusal,
 ) -> Response {
-  database.write(request, caller, (state, _) => or_refuse(() => act(edit state)))
+  database.write(request, caller, (state, tx) => or_refuse(() => act(edit state, tx.user_id)))
 }
 
 pub fn change(
   request: Request,
   caller: SignedIn<Text>,
   id: Str,
-  act: fn(edit Room) -> Response fails Refusal,
+  act: fn(edit Room, Str) -> Response fails Refusal,
 ) -> Response {
-  write(request, caller, state => {
+  write(request, caller, (state, member) => {
     var room = state.rooms.get(id) else fail Refusal.not_found
-    response = act(edit room)
+    response = act(edit room, member)
     state.rooms.put(id, room)
     response
   })
 }
 
 pub fn play(request: Request, caller: SignedIn<Text>, id: Str, move: Move) -> Response {
-  claim before Room.play(_, member, played) { member == caller.id and played == move }
+  claim before Room.play(_, _, played) { played == move }
 
-  change(request, caller, id, room => {
-    room.play(caller.id, move)
+  change(request, caller, id, (room, member) => {
+    room.play(member, move)
     http.empty(204)
   })
 }

@@ -30,7 +30,8 @@ pub State is saved_state.Stored {
     State { rooms } = after  // A new table won't compile until it's listed here.
 
     own_games = rooms.all_new_values(before.rooms, room => room.facilitator, id => id == tx.user_id)
-    tx.guard_rule("a game's facilitator is whoever created it", own_games)
+    kept_own_games = tx.keeps_rule("a game's facilitator is whoever created it", own_games)
+    proved require kept_own_games
 
     by_its_people = rooms.all_changes(before.rooms, (_, old_room, new_room) => {
       match (old_room, new_room) {
@@ -39,10 +40,29 @@ pub State is saved_state.Stored {
       }
     })
 
-    tx.guard_rule(
+    kept_by_its_people = tx.keeps_rule(
       "only its people change a game, and only its facilitator deletes it",
       by_its_people,
     )
+    proved require kept_by_its_people
+
+    // These two also stop a route from saving an old copy of a game over a newer one.
+    moves_stand = rooms.all_changes(before.rooms, (_, old_room, new_room) => {
+      (some(was), some(now)) = (old_room, new_room) else return true
+      now.keeps_others_moves(was, tx.user_id)
+    })
+
+    kept_moves_stand = tx.keeps_rule("nobody changes or undoes another farmer's move", moves_stand)
+    proved require kept_moves_stand
+
+    in_order = rooms.all_changes(before.rooms, (_, old_room, new_room) => {
+      (some(was), some(now)) = (old_room, new_room) else return true
+      now.keeps_time(was, tx.user_id)
+    })
+
+    kept_in_order =
+      tx.keeps_rule("only the facilitator moves a season on, and never back", in_order)
+    proved require kept_in_order
 
     within_quota = rooms.all_new_values(
       before.rooms,

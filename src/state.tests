@@ -1,6 +1,9 @@
 // These tests break each rule in `State.rules` on purpose. The routes never do, so nothing else
 // would notice if a rule were weakened or removed.
+import ./game { Move }
 import ./helpers { usual_village }
+import ./meeting { Ballot }
+import ./refusal { Refusal }
 
 fn new_room(facilitator: Str) -> Room {
   Room(facilitator, usual_village(), List.filled_by(6, farm => "{facilitator} {farm}"))
@@ -32,6 +35,51 @@ test "only its people change a game, and only its facilitator deletes it" {
   expect not is_allowed("cy", state => seat(edit state, "g", "bo", "fay 1"))
   expect is_allowed("fay", state => state.rooms.remove("g"))
   expect not is_allowed("ann", state => state.rooms.remove("g"))
+}
+
+fn change_game(edit state: State, act: fn(edit Room) fails Refusal) {
+  _ = state.rooms.update("g", room => act(edit room) catch _ { panic("the move was refused") })
+}
+
+// Returns whether the rules let `user_id` save the game as it was before `act`, at this hour of its
+// first week.
+fn may_undo(user_id: Str, hour: Int, act: fn(edit Room) fails Refusal) -> Bool {
+  var stale = State {}
+  stale.rooms.insert("g", new_room("fay"))
+  seat(edit stale, "g", "ann", "fay 0")
+  change_game(edit stale, room => {
+    room.close_meeting("fay", 1)
+    room.run("fay", 1, hour)
+  })
+
+  var current = copy stale, tx = saved_state.fake_tx(user_id, Moment.epoch())
+  change_game(edit current, act)
+  var after = copy current
+  after.rooms.put("g", stale.rooms.get("g") else panic("no game"))
+  saved_state.run_rules(current, after, edit tx)
+  tx.broken_rule is none
+}
+
+test "nobody changes or undoes another farmer's move" {
+  move = each(Move.plant(:onions), Move.set_gate(1, []), Move.clear_silt(1, "Mill"))
+  expect may_undo("ann", 0, room => room.play("ann", move))
+  expect not may_undo("fay", 0, room => room.play("ann", move))
+
+  vote = Move.vote(1, Ballot {})
+  expect is_allowed("ann", state => change_game(edit state, room => room.play("ann", vote)))
+  expect not is_allowed("fay", state => change_game(edit state, room => room.play("ann", vote)))
+}
+
+test "only the facilitator moves a season on, and never back" {
+  expect is_allowed("fay", state => change_game(edit state, room => room.close_meeting("fay", 1)))
+  expect not is_allowed(
+    "ann",
+    state => change_game(edit state, room => room.close_meeting("fay", 1)),
+  )
+  expect not may_undo("fay", 0, room => room.run("fay", 1, 5))
+
+  // Nobody voted, and the gates stay as they were, so only the clock shows this one.
+  expect not may_undo("fay", 168, room => room.close_meeting("fay", 2))
 }
 
 test "a member runs at most 50 games" {

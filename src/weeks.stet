@@ -4,7 +4,6 @@ import server/http { Created, Reply, Request, Response, SignedIn }
 import server/verbs { Verbs }
 import ./forecast { Forecast }
 import ./meeting { Ballot }
-import ./room { Room }
 import ./rooms
 import ./rotation { Hour, Rotation }
 import ./views { WeekReport }
@@ -30,7 +29,7 @@ fn propose(
     request,
     caller,
     id,
-    room => Created(room.propose(caller.id, week, rotation)).respond(),
+    (room, member) => Created(room.propose(member, week, rotation)).respond(),
   )
 }
 
@@ -45,22 +44,18 @@ fn vote(
 }
 
 fn close_meeting(caller: SignedIn<Text>, request: Request, id: Str, week: Weeks) -> Response {
-  claim before Room.close_meeting(_, member, _) { member == caller.id }
-
-  rooms.change(request, caller, id, room => {
-    room.close_meeting(caller.id, week)
-    http.json_of(200, views.week_report(room.board(caller.id), week))
+  rooms.change(request, caller, id, (room, member) => {
+    room.close_meeting(member, week)
+    http.json_of(200, views.week_report(room.board(member), week))
   })
 }
 
 data Run is Json { until: Hour }
 
 fn run(caller: SignedIn<Text>, request: Request, id: Str, week: Weeks, asked: Run) -> Response {
-  claim before Room.run(_, member, _, _) { member == caller.id }
-
-  rooms.change(request, caller, id, room => {
-    room.run(caller.id, week, asked.until)
-    http.json_of(200, views.week_report(room.board(caller.id), week))
+  rooms.change(request, caller, id, (room, member) => {
+    room.run(member, week, asked.until)
+    http.json_of(200, views.week_report(room.board(member), week))
   })
 }
 
