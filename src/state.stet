@@ -33,36 +33,19 @@ pub State is saved_state.Stored {
     kept_own_games = tx.keeps_rule("a game's facilitator is whoever created it", own_games)
     proved require kept_own_games
 
-    by_its_people = rooms.all_changes(before.rooms, (_, old_room, new_room) => {
-      match (old_room, new_room) {
-        (some(room), none) => room.facilitator == tx.user_id
-        _ => old_room?.has_person(tx.user_id) == true or new_room?.has_person(tx.user_id) == true
-      }
+    // Only its people change a game, and only its facilitator deletes it or moves it on. Nobody
+    // changes another farmer's move or turns the clock back, even by saving an old copy. These
+    // share one rule because each `all_changes` copies the game.
+    own_part = rooms.all_changes(before.rooms, (_, old_room, new_room) => {
+      was = old_room else return new_room?.has_person(tx.user_id) == true
+      now = new_room else return was.facilitator == tx.user_id
+      (was.has_person(tx.user_id) or now.has_person(tx.user_id))
+        and now.keeps_others_moves(was, tx.user_id)
+        and now.keeps_time(was, tx.user_id)
     })
 
-    kept_by_its_people = tx.keeps_rule(
-      "only its people change a game, and only its facilitator deletes it",
-      by_its_people,
-    )
-    proved require kept_by_its_people
-
-    // These two also stop a route from saving an old copy of a game over a newer one.
-    moves_stand = rooms.all_changes(before.rooms, (_, old_room, new_room) => {
-      (some(was), some(now)) = (old_room, new_room) else return true
-      now.keeps_others_moves(was, tx.user_id)
-    })
-
-    kept_moves_stand = tx.keeps_rule("nobody changes or undoes another farmer's move", moves_stand)
-    proved require kept_moves_stand
-
-    in_order = rooms.all_changes(before.rooms, (_, old_room, new_room) => {
-      (some(was), some(now)) = (old_room, new_room) else return true
-      now.keeps_time(was, tx.user_id)
-    })
-
-    kept_in_order =
-      tx.keeps_rule("only the facilitator moves a season on, and never back", in_order)
-    proved require kept_in_order
+    kept_own_part = tx.keeps_rule("a member changes only her own part of a game", own_part)
+    proved require kept_own_part
 
     within_quota = rooms.all_new_values(
       before.rooms,
