@@ -141,6 +141,15 @@ pub fn Board.close_meeting(edit self, week: Int, ballots: [Ballot], players: Siz
   claim succeeds == (old @phase is :meeting and week == old @weeks.size + 1)
   claim if fails { identical(self, old self) } else { @obeys_vote(old self, ballots, players) }
 
+  // The record has the true counts.
+  claim if succeeds and @weeks.last() is some(record) {
+    record.minutes.players == players
+      and record.minutes.proposal_votes.all(
+        it => it.votes == votes_for_proposal(ballots, it.proposal)
+      )
+      and record.minutes.gauge_votes.all(it => it.votes == votes_for_gauge(ballots, it.farm))
+  }
+
   // The week's turns will be judged by the rotation that was agreed.
   claim if succeeds { @weeks.last()?.rotation == @rotation }
 
@@ -243,6 +252,10 @@ pub spec fn Board.is_after_watering(self, earlier: Board, until: Int) -> Bool {
 
 pub fn Board.record_hour(edit self, gates: [AtGate]) {
   require @phase is :watering
+  claim every gauge in @weeks[@weeks.size - 1].gauges {
+    gauge.farm < gates.size and gauge.readings.last() == gates[gauge.farm].arrived
+  }
+
   claim @is_after_watering(old self, (old self).hour() + 1)
   claim @village == old @village and @reservoir == old @reservoir - (old self).next_release()
   claim @releases() == (old self).releases() + [(old self).next_release()]

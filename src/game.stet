@@ -21,10 +21,10 @@ pub type Game { pub readonly board: Board, canal: Canal, holdings: List<Holding>
   // The canal is always the village's own, and has been sent what the board says was released.
   // allow(slow-guard): a village has at most 24 farms.
   claim every at, reach in @canal.layout.reaches { reach.leads_to(@board.village.farms, at) }
+  claim @canal.releases == @board.releases()
   claim every method {
     @canal.layout == old @canal.layout and @board.village == old @board.village
   }
-  claim @canal.releases == @board.releases()
 
   // No field has had more than left the dam long enough ago to reach it.
   // allow(slow-guard): a season has at most 24 farms and 2,688 hours.
@@ -181,6 +181,8 @@ pub fn Game.run(edit self, week: Int, until: Hour) {
   // **The board gains those hours, each once, and its gauges' readings of them.**
   claim if succeeds { @board.is_after_watering(earlier, until) }
   claim never uses Board.record_hour except [Game.run_hour]
+
+  // The canal keeps the same time, and nothing but its hours changes a holding.
   claim every farm, was in old @holdings { @holdings[farm].keeps_choices_of(was) }
   claim if succeeds {
     @canal.releases.size == old @canal.releases.size + until - earlier.hour()
