@@ -170,6 +170,11 @@ pub fn Room.play(edit self, member: Str, move: Move) {
   // A member plays only the farm that she sits at.
   claim before Game.play(_, farm, _) { (old @seats)[farm] == :taken(member) }
 
+  // Her move goes to the game as she made it, and the game alone decides on it.
+  claim before Game.play(_, _, played) { played == move }
+  claim if (old @seats).has(:taken(member)) { Game.play called }
+  claim succeeds == (Game.play returned _)
+
   @game.play(@own_farm(member), move)
 }
 
@@ -194,6 +199,7 @@ pub fn Room.close_meeting(edit self, member: Str, week: Int) {
 
 pub fn Room.run(edit self, member: Str, week: Int, until: Hour) {
   claim member == @facilitator or identical(self, old self)
+  claim if succeeds { @game.board.is_after_watering(old @game.board, until) }
 
   @check_facilitator(member)
   @game.run(week, until)
