@@ -284,10 +284,6 @@ pub fn sees_only_gauges(board: Board, gates: [AtGate], other_gates: [AtGate]) ->
   var one = copy board, other = copy board
   one.record_hour(gates)
   other.record_hour(other_gates)
-  spec last = board.weeks.size - 1
-  prove every at in 0..board.weeks[last].gauges.size {
-    one.weeks[last].gauges[at] == other.weeks[last].gauges[at]
-  }
 
   one == other
 }
