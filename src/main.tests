@@ -149,6 +149,20 @@ test "a meeting adopts a rotation and buys a gauge, and the week follows" with s
   })
 }
 
+test "the ballot of a farmer who has just deleted her account buys no gauge" with scenarios {
+  with_server(() => {
+    table = new_table("fay", ["ann"])
+    ann = table.farmers[0]
+    expect ann.put("{table.week(1)}/ballot", `{"gauges":["Mill"]}`).status() == 204
+    closed = simulate(only: [], () => {
+      expect ann.delete("/me").status() == 204
+      table.close_meeting(1)
+    })
+
+    expect closed.json_at("meeting.gauges_bought") == "[]"
+  })
+}
+
 test "the meeting can compare a proposal with the rotation in force" with scenarios {
   with_server(() => {
     table = new_table("fay", ["ann"])
