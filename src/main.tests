@@ -163,6 +163,37 @@ test "the ballot of a farmer who has just deleted her account buys no gauge" wit
   })
 }
 
+type Attendance = stays | leaves_seat | deletes_account
+
+test "a meeting counts just the players who are still there when it closes" with scenarios {
+  attendance = [each(Attendance.all), each(Attendance.all), Attendance.stays]
+  with_server(() => {
+    table = new_table("fay", ["ann", "bo", "cy"])
+    voters = [0, 2]  // Bo doesn't vote, which counts against the gauge for as long as he plays.
+    for at in voters {
+      expect table.farmers[at].put("{table.week(1)}/ballot", `{"gauges":["Mill"]}`).status() == 204
+    }
+
+    closed = simulate(only: [], () => {
+      for at, farmer in table.farmers {
+        match attendance[at] {
+          :stays => {}
+          :leaves_seat => expect farmer.delete("{table.game}/seat").status() == 204
+          :deletes_account => expect farmer.delete("/me").status() == 204
+        }
+      }
+
+      table.close_meeting(1)
+    })
+
+    players = attendance.count(it => it is :stays)
+    votes = voters.count(at => attendance[at] is :stays)
+    expect closed.int_at("meeting.players") == players
+    expect closed.int_at("meeting.gauge_votes.2.votes") == votes
+    expect closed.int_at("meeting.gauges_bought.size") == if 2 * votes > players { 1 } else { 0 }
+  })
+}
+
 test "the meeting can compare a proposal with the rotation in force" with scenarios {
   with_server(() => {
     table = new_table("fay", ["ann"])
