@@ -60,9 +60,9 @@ fn show(caller: SignedIn<Text>, request: Request, id: Str) -> GameView {
 }
 
 fn delete(caller: SignedIn<Text>, request: Request, id: Str) -> Response {
-  rooms.write(request, caller, (state, member) => {
+  rooms.write(request, caller, (state, tx) => {
     room = state.rooms.get(id) else fail Refusal.not_found
-    room.check_facilitator(member)
+    room.check_facilitator(tx.user_id)
     state.rooms.remove(id)
     http.empty(204)
   })
@@ -78,19 +78,19 @@ type Code = Text where it.size <= 100
 data Acceptance is Json { code: Code }
 
 fn take_seat(caller: SignedIn<Text>, request: Request, acceptance: Acceptance) -> Response {
-  rooms.write(request, caller, (state, member) => {
+  rooms.write(request, caller, (state, tx) => {
     (id, found) = state.rooms.find(it => it.invitation, acceptance.code) else fail Refusal.not_found
     var room = found
-    room.take_seat(member, acceptance.code)
-    view = views.game(id, room, member)
+    room.take_seat(tx.user_id, acceptance.code)
+    view = views.game(id, room, tx.user_id)
     state.rooms.put(id, room)
     Created(view).respond()
   })
 }
 
 fn leave_seat(caller: SignedIn<Text>, request: Request, id: Str) -> Response {
-  rooms.change(request, caller, id, (room, member) => {
-    room.leave_seat(member)
+  rooms.change(request, caller, id, (room, tx) => {
+    room.leave_seat(tx.user_id)
     http.empty(204)
   })
 }

@@ -108,17 +108,22 @@ pub fn Room.farm_name(self, member: Str) -> Name? {
   @game.board.village.farms[try @farm_of(member)].name
 }
 
-// The farms that have a player now.
-pub spec fn Room.voters(self) -> [Int] {
-  range_list(0, @seats.size).filter(farm => @seats.get(farm) is some(:taken(_)))
+pub fn Room.players(self) -> List<Text> {
+  @seats.filter_map(seat => if seat is :taken(member) { member } else { none })
 }
 
-pub fn Room.played_farms(self) -> List<Size> {
-  claim result == @voters()
+// The farms that have a player now, apart from those of the `removed` members.
+pub spec fn Room.voters(self, removed: [Text]) -> [Int] {
+  range_list(0, @seats.size)
+    .filter(farm => @seats.get(farm) is some(:taken(member)) and not removed.has(member))
+}
+
+pub fn Room.played_farms(self, removed: [Text] = []) -> List<Size> {
+  claim result == @voters(removed)
 
   var farms = List<Size>()
   for farm, seat in @seats {
-    if seat is :taken(_) { farms.push(farm) }
+    if seat is :taken(member) and not removed.has(member) { farms.push(farm) }
   }
 
   farms
@@ -183,18 +188,19 @@ pub fn Room.propose(edit self, member: Str, week: Int, rotation: Rotation) -> Pr
   @game.propose(week, @farm_name(member), rotation)
 }
 
-pub fn Room.close_meeting(edit self, member: Str, week: Int) {
+// `removed` has the players whose accounts have been deleted.
+pub fn Room.close_meeting(edit self, member: Str, week: Int, removed: [Text]) {
   claim member == @facilitator or identical(self, old self)
   claim if fails { identical(self, old self) }
 
   // **The meeting does what most of its players voted for.** Each has one ballot: her farm's.
-  spec voters = (old self).voters()
+  spec voters = (old self).voters(removed)
   claim if succeeds {
     @game.board.obeys_vote(old @game.board, (old @game).ballots_of(voters), voters.size)
   }
 
   @check_facilitator(member)
-  @game.close_meeting(week, @played_farms())
+  @game.close_meeting(week, @played_farms(removed))
 }
 
 pub fn Room.run(edit self, member: Str, week: Int, until: Hour) {

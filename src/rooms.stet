@@ -1,5 +1,6 @@
 // How routes get at a stored game. A refusal becomes the reply, and then nothing is saved.
 import server/http { Request, Response, SignedIn }
+import server/saved_state { Tx }
 import ./game { Move }
 import ./refusal { or_refuse, Refusal }
 import ./room { Room }
@@ -12,24 +13,24 @@ pub fn read<T: Owned + Copy>(request: Request, id: Str, look: fn(Room) -> T fail
   )
 }
 
-// `act` is given the member that the change is made for, whom `State.rules` holds to account.
+// The change is made for the member `tx.user_id`, whom `State.rules` holds to account.
 pub fn write(
   request: Request,
   caller: SignedIn<Text>,
-  act: fn(edit State, Str) -> Response fails Refusal,
+  act: fn(edit State, Tx) -> Response fails Refusal,
 ) -> Response {
-  database.write(request, caller, (state, tx) => or_refuse(() => act(edit state, tx.user_id)))
+  database.write(request, caller, (state, tx) => or_refuse(() => act(edit state, tx)))
 }
 
 pub fn change(
   request: Request,
   caller: SignedIn<Text>,
   id: Str,
-  act: fn(edit Room, Str) -> Response fails Refusal,
+  act: fn(edit Room, Tx) -> Response fails Refusal,
 ) -> Response {
-  write(request, caller, (state, member) => {
+  write(request, caller, (state, tx) => {
     var room = state.rooms.get(id) else fail Refusal.not_found
-    response = act(edit room, member)
+    response = act(edit room, tx)
     state.rooms.put(id, room)
     response
   })
@@ -38,8 +39,8 @@ pub fn change(
 pub fn play(request: Request, caller: SignedIn<Text>, id: Str, move: Move) -> Response {
   claim before Room.play(_, _, played) { played == move }
 
-  change(request, caller, id, (room, member) => {
-    room.play(member, move)
+  change(request, caller, id, (room, tx) => {
+    room.play(tx.user_id, move)
     http.empty(204)
   })
 }

@@ -48,7 +48,7 @@ fn may_undo(user_id: Str, hour: Int, act: fn(edit Room) fails Refusal) -> Bool {
   stale.rooms.insert("g", new_room("fay"))
   seat(edit stale, "g", "ann", "fay 0")
   change_game(edit stale, room => {
-    room.close_meeting("fay", 1)
+    room.close_meeting("fay", 1, [])
     room.run("fay", 1, hour)
   })
 
@@ -71,15 +71,18 @@ test "nobody changes or undoes another farmer's move" {
 }
 
 test "only the facilitator moves a season on, and never back" {
-  expect is_allowed("fay", state => change_game(edit state, room => room.close_meeting("fay", 1)))
+  expect is_allowed(
+    "fay",
+    state => change_game(edit state, room => room.close_meeting("fay", 1, [])),
+  )
   expect not is_allowed(
     "ann",
-    state => change_game(edit state, room => room.close_meeting("fay", 1)),
+    state => change_game(edit state, room => room.close_meeting("fay", 1, [])),
   )
   expect not may_undo("fay", 0, room => room.run("fay", 1, 5))
 
   // Nobody voted, and the gates stay as they were, so only the clock shows this one.
-  expect not may_undo("fay", 168, room => room.close_meeting("fay", 2))
+  expect not may_undo("fay", 168, room => room.close_meeting("fay", 2, []))
 }
 
 test "a member runs at most 50 games" {

@@ -29,7 +29,7 @@ fn propose(
     request,
     caller,
     id,
-    (room, member) => Created(room.propose(member, week, rotation)).respond(),
+    (room, tx) => Created(room.propose(tx.user_id, week, rotation)).respond(),
   )
 }
 
@@ -44,18 +44,20 @@ fn vote(
 }
 
 fn close_meeting(caller: SignedIn<Text>, request: Request, id: Str, week: Weeks) -> Response {
-  rooms.change(request, caller, id, (room, member) => {
-    room.close_meeting(member, week)
-    http.json_of(200, views.week_report(room.board(member), week))
+  rooms.change(request, caller, id, (room, tx) => {
+    // A deleted account keeps its seat until a background job gets to it.
+    removed = room.players().filter(player => tx.members.get(player) is none)
+    room.close_meeting(tx.user_id, week, removed)
+    http.json_of(200, views.week_report(room.board(tx.user_id), week))
   })
 }
 
 data Run is Json { until: Hour }
 
 fn run(caller: SignedIn<Text>, request: Request, id: Str, week: Weeks, asked: Run) -> Response {
-  rooms.change(request, caller, id, (room, member) => {
-    room.run(member, week, asked.until)
-    http.json_of(200, views.week_report(room.board(member), week))
+  rooms.change(request, caller, id, (room, tx) => {
+    room.run(tx.user_id, week, asked.until)
+    http.json_of(200, views.week_report(room.board(tx.user_id), week))
   })
 }
 
