@@ -88,6 +88,31 @@ test "a farm that its player has left can't be taken over" with scenarios {
   })
 }
 
+// A few small games pass this limit, as 80 of the largest pass the real one.
+fn serve_small_changes() -> u8 {
+  serve(saved_state.Options { max_change_bytes: 2_500 }) catch _ { return 1 }
+  0
+}
+
+test "a deleted account leaves more games than one change can save" with scenarios {
+  scenarios.run(serve_small_changes, () => {
+    (fay, ann) = (sign_up("fay"), sign_up("ann"))
+    var paths = List<Text>()
+    for _ in 0..20 {
+      game = "/games/{fay.post("/games", `{"name":"Dryford"}`).text_at("id")}"
+      code = fay.get("{game}/invitations").text_at("invitations.0.code")
+      expect ann.post("/seats", acceptance(code)).status() == 201
+      paths.push(game)
+    }
+
+    expect ann.delete("/me").status() == 204
+    wait(1m)
+    for game in paths {
+      expect fay.get(game).json_at("farms.0.has_player") == "false"
+    }
+  })
+}
+
 test "only the facilitator deletes a game, and its invitations go with it" with scenarios {
   with_server(() => {
     table = new_table("fay", ["ann"])
