@@ -19,14 +19,15 @@ fn acceptance(code: Str) -> Text { json.object().put("code", code).finish() }
 // A game with its facilitator, and players on the first few farms.
 data Table { game: Text, facilitator: TestClient, farmers: List<TestClient> }
 
-fn new_table(
-  facilitator_name: Str,
-  farmer_names: [Str],
-  setup: Str = `{"name":"Dryford"}`,
-) -> Table {
-  facilitator = sign_up(facilitator_name)
+const usual_setup: Str = `{"name":"Dryford"}`
+
+fn new_table(facilitator_name: Str, farmer_names: [Str], setup: Str = usual_setup) -> Table {
+  seat_table(sign_up(facilitator_name), farmer_names.map(name => sign_up(name)), setup)
+}
+
+fn seat_table(facilitator: TestClient, farmers: [TestClient], setup: Str = usual_setup) -> Table {
   game = "/games/{facilitator.post("/games", setup).text_at("id")}"
-  table = Table { game, facilitator, farmers: farmer_names.map(name => sign_up(name)) }
+  table = Table { game, facilitator, farmers }
   for farmer in table.farmers {
     expect farmer.post("/seats", acceptance(table.next_code())).status() == 201
   }
@@ -88,7 +89,8 @@ test "a farm that its player has left can't be taken over" with scenarios {
   })
 }
 
-// A few small games pass this limit, as 80 of the largest pass the real one.
+// A few small games pass this limit, as 80 of the largest pass the real one. Don't restart this
+// server, since a scene only gives new providers to a function named `main`.
 fn serve_small_changes() -> u8 {
   serve(saved_state.Options { max_change_bytes: 2_500 }) catch _ { return 1 }
   0
@@ -97,20 +99,47 @@ fn serve_small_changes() -> u8 {
 test "a deleted account leaves more games than one change can save" with scenarios {
   scenarios.run(serve_small_changes, () => {
     (fay, ann) = (sign_up("fay"), sign_up("ann"))
-    var paths = List<Text>()
-    for _ in 0..20 {
-      game = "/games/{fay.post("/games", `{"name":"Dryford"}`).text_at("id")}"
-      code = fay.get("{game}/invitations").text_at("invitations.0.code")
-      expect ann.post("/seats", acceptance(code)).status() == 201
-      paths.push(game)
-    }
-
+    paths = List.filled_by(20, _ => seat_table(fay, [ann]).game)
     expect ann.delete("/me").status() == 204
     wait(1m)
     for game in paths {
       expect fay.get(game).json_at("farms.0.has_player") == "false"
     }
   })
+}
+
+type Role = facilitator | farmer | outsider
+type Roles = List<Role> where it.size <= 12
+
+// Ann has each of these roles in one game, and deletes her account.
+fn expect_own_part_ends(roles: Roles, after_deleting: fn()) {
+  (fay, ann, bo) = (sign_up("fay"), sign_up("ann"), sign_up("bo"))
+  tables = roles.map(role => match role {
+    :facilitator => seat_table(ann, [bo])
+    :farmer => seat_table(fay, [bo, ann])
+    :outsider => seat_table(fay, [bo])
+  })
+
+  expect ann.delete("/me").status() == 204
+  after_deleting()
+  wait(1m)
+  for at, role in roles {
+    seen = bo.get(tables[at].game)
+    if role is :facilitator {
+      expect seen.status() == 404
+    } else {
+      expect seen.text_at("your_farm") == "Headgate"
+      expect seen.json_at("farms.1.has_player") == "false"
+    }
+  }
+}
+
+test "a deleted account ends its own part in any number of games" (roles: Roles) with scenarios {
+  scenarios.run(serve_small_changes, () => expect_own_part_ends(roles, () => {}))
+}
+
+test "a power cut doesn't leave a deleted account in its games" (roles: Roles) with scenarios {
+  with_server(() => expect_own_part_ends(roles, cut_power))
 }
 
 test "only the facilitator deletes a game, and its invitations go with it" with scenarios {
