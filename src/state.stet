@@ -9,17 +9,21 @@ pub State is store.Tables
 
 pub const database = saved_state.Database<State>.new()
 
-// Deletes the games that a removed member ran, and leaves her farms in the others to run by
-// themselves. The library calls it as that member.
-pub fn State.remove_member(edit self, edit tx: Tx, _member_id: Str) {
+// Deletes one game that a removed member ran, or leaves one of her farms to run by itself. The
+// library calls it as that member until it returns false. Each call is a change of its own, since
+// she may be in more games than one change can save.
+pub fn State.remove_from_a_game(edit self, edit tx: Tx, _member_id: Str) -> Bool {
   State { rooms: _ } = self  // A new table won't compile until it's listed here.
-  for id in @rooms.all_with_key(it => it.facilitator, tx.user_id).keys() { @rooms.remove(id) }
-
-  for id in @rooms.all_with_key(it => it.person, tx.user_id).keys() {
-    _ = @rooms.update(id, room => {
-      room.leave_seat(tx.user_id) catch _ { panic("a person who isn't the facilitator has a farm") }
-    })
+  [id] = @rooms.all_with_key(it => it.person, tx.user_id).limit(1).keys() else return false
+  var room = @rooms.get(id) else panic("the index lists games that exist")
+  if room.facilitator == tx.user_id {
+    @rooms.remove(id)
+  } else {
+    room.leave_seat(tx.user_id) catch _ { panic("a person who isn't the facilitator has a farm") }
+    @rooms.put(id, room)
   }
+
+  true
 }
 
 pub State is saved_state.Stored {

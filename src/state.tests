@@ -97,7 +97,7 @@ test "a removed member's games are deleted, and others go on without her" {
   var state = State {}, tx = saved_state.fake_tx("fay", Moment.epoch())
   for name in ["fay", "bo"] { state.rooms.insert(name, new_room(name)) }
   seat(edit state, "bo", "fay", "bo 0")
-  state.remove_member(edit tx, "fay")
+  expect List.filled_by(3, _ => state.remove_from_a_game(edit tx, "fay")) == [true, true, false]
   expect state.rooms.get("bo")?.has_person("fay") == false
   expect state.rooms.all().keys() == ["bo"]
 }
