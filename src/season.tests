@@ -3,7 +3,7 @@ import ./board { Board }
 import ./layout { Flow }
 import ./canal { Percent }
 import ./game { Game }
-import ./helpers { DrawnFarm, DrawnFarms, drawn_village }
+import ./helpers { DrawnFarm, DrawnFarms, drawn_village, usual_village }
 import ./holding { Opening }
 import ./meeting { Ballot }
 import ./report { Finding }
@@ -193,6 +193,25 @@ test "a theft is reported in each hour that the gauges can show it, and to the l
 ) {
   set_time_limit(120s)
   _ = expect_theft_reported(farms, weeks, thief, leak)
+}
+
+test "a theft at the week's end is reported though a gauge is then bought above it" {
+  var game = Game(usual_village())
+  game.play(0, :vote(1, Ballot { gauges: ["Sandy End"] }))
+  game.close_meeting(1, [0])
+
+  // When the week ends, what's left of this water is between Mill and Sandy End.
+  game.play(0, :set_gate(1, [Opening { from: 157, to: 162 }]))
+  game.run(1, 168)
+  game.play(0, :vote(2, Ballot { gauges: ["Mill"] }))
+  game.close_meeting(2, [0])
+  game.run(2, 168)
+
+  board = game.board
+  broken =
+    report.findings(board.village, board.weeks[0], board.weeks[1]).filter(it => it.is_turn_broken)
+  expect broken.map(it => it.farms.join(", ")) == ["Headgate, Fork, Mill"]
+  expect broken[0].short_hours == [0, 1, 2, 3, 4] and broken[0].missing_liters == 21_032
 }
 
 test "a farm with no gauge below it leaves no trace on the board, whatever it takes or clears" (
