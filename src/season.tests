@@ -214,6 +214,37 @@ test "a theft at the week's end is reported though a gauge is then bought above 
   expect broken[0].short_hours == [0, 1, 2, 3, 4] and broken[0].missing_liters == 21_032
 }
 
+// The hours of the season in which the water that's reported short left the dam.
+fn Season.robbed_releases(self) -> Set<Int> {
+  var hours = Set<Int>()
+  for at in 0..@board.weeks.size {
+    for finding in @findings(at) {
+      for hour in finding.short_hours { hours.add(at * 168 + hour - @travel_hours(finding.gauge)) }
+    }
+  }
+
+  hours
+}
+
+test "another gauge never hides a theft, wherever and whenever it's bought" (
+  farms: DrawnFarms,
+  weeks: DrawnWeeks,
+  thief: u8,
+  leak: Percent,
+  site: u8,
+  bought_in: u8,
+) {
+  set_time_limit(120s)
+
+  // The customary turns keep water in the canal as each week ends.
+  var plan = with_one_thief(weeks, thief, leak)
+  for edit week in plan { week.keeps_rotation = true }
+
+  reported = play_season(farms, plan).robbed_releases()
+  plan[bought_in % weeks.size].gauges[site % farms.size] = true
+  expect play_season(farms, plan).robbed_releases().has_all(reported)
+}
+
 test "a farm with no gauge below it leaves no trace on the board, whatever it takes or clears" (
   farms: DrawnFarms,
   weeks: DrawnWeeks,
