@@ -27,5 +27,5 @@
 - A clean reach carries 6,000 liters an hour for each farm in the village, and loses 60 liters an hour on top of its seepage. Silt starts at 20 and grows by 12 a week, up to 100, where it halves the reach's capacity and adds 25 to its seepage.
 - Soil starts with 30 mm of water and holds 80. Any more drains away, and does no harm. Earnings can be negative.
 - A farmer sees the silt in the reach that leads to her own gate, but not who cleared it. The meeting sees no silt.
-- A finding supposes that no silt was ever cleared, so a small theft can hide behind clearing. It doesn't judge water that passed one of its farms in her turn, or that wasn't measured at the top of the stretch. Water is judged in the week when it reaches the gauge.
+- A finding supposes that no silt was ever cleared, so a small theft can hide behind clearing. It doesn't judge water that passed one of its farms in her turn. Water is judged in the week when it reaches the gauge.
 - A forecast also supposes that no silt was cleared, and follows one week's release until all of it has left the canal.

@@ -22,10 +22,24 @@ pub data Finding is Json {
   is_turn_broken: Bool,
 }
 
-// Water that set out late in the week `before` is judged when it arrives in this one.
+// Water that set out late in the week `before` is judged when it arrives in this one. There's a
+// finding for each gauge, and then a second for each one whose stretch a new gauge has shortened.
 pub fn findings(village: Village, before: Week?, week: Week) -> List<Finding> {
   layout = Layout(village)
-  week.gauges.map(gauge => Records { village, layout, before, week }.judge(gauge))
+  records = Records { village, layout, before, week }
+  var found = List<Finding>(), carried_over = List<Finding>()
+  for gauge in week.gauges {
+    stretch = stretch_above(layout, week, gauge.farm)
+    found.push(records.judge(gauge, stretch, until: hours_per_week))
+
+    // The water that had already passed the new gauge was measured further up.
+    former = stretch_above(layout, before else continue, gauge.farm)
+    if former != stretch {
+      carried_over.push(records.judge(gauge, former, until: records.hours_along(stretch)))
+    }
+  }
+
+  found + carried_over
 }
 
 // The reaches from the next gauge upstream, or the dam, down to the gate of `farm`.
@@ -52,11 +66,10 @@ fn stretch_above(layout: Layout, week: Week, farm: Size) -> List<Size> {
 // In these methods, an hour below 0 is in the week before.
 type Records { village: read Village, layout: read Layout, before: read Week?, week: read Week }
 
-fn Records.judge(self, gauge: Gauge) -> Finding {
-  stretch = stretch_above(@layout, @week, gauge.farm)
+fn Records.judge(self, gauge: Gauge, stretch: [Size], until: Int) -> Finding {
   gates = stretch.filter_map(reach => @layout.reaches[reach].upstream)
   var hours_judged = 0, short_hours = List<Hour>(), missing_liters = 0
-  for hour, reading in gauge.readings {
+  for hour, reading in gauge.readings.first_items(until) {
     least = @least_honest_reading(stretch, hour) else continue
     hours_judged += 1
     if reading < least {
@@ -79,7 +92,7 @@ fn Records.judge(self, gauge: Gauge) -> Finding {
 // Returns none if the water wasn't measured at the top of the stretch, or someone had a right to
 // it.
 fn Records.least_honest_reading(self, stretch: [Size], arrival: Int) -> Flow? {
-  var hour = arrival - stretch.sum(reach => @layout.reaches[reach].hours)
+  var hour = arrival - @hours_along(stretch)
   var water = try @measured(@layout.reaches[stretch[0]].upstream, hour)
   for at in stretch {
     reach = @layout.reaches[at]
@@ -89,6 +102,10 @@ fn Records.least_honest_reading(self, stretch: [Size], arrival: Int) -> Flow? {
   }
 
   water
+}
+
+fn Records.hours_along(self, stretch: [Size]) -> Int {
+  stretch.sum(at => @layout.reaches[at].hours)
 }
 
 // What reaches the end of reach `at`, of the water that came to its fork in `hour`.

@@ -127,22 +127,43 @@ fn Season.is_above(self, upper: Str, name: Str) -> Bool {
   above == upper or @is_above(upper, above)
 }
 
-// Whether the gauges can judge the water that reached this one in an hour of the season. It has to
-// have been measured at the top of the stretch, and to have passed no farm there in her turn.
-fn Season.can_judge(self, gauge: Str, hour: Size) -> Bool {
-  left_dam = hour - @travel_hours(gauge)
-  farms = @farms_above(gauge, hour / 168)
-  if farms.first() is some(top) and @reading(top, hour) is not none {
-    passed = left_dam + @travel_hours(top)
-    if passed < 0 or @reading(top, passed) is none { return false }
-  } else if left_dam < 0 {
-    return false
-  }
+// The nearest gauge above this farm that read the water which left the dam in an hour of the
+// season.
+fn Season.last_measured_at(self, name: Str, left_dam: Int) -> Text? {
+  above = try @board.village.farms[@board.farm_named(name)].below
+  passed = left_dam + @travel_hours(above)
+  if passed >= 0 and @reading(above, passed) is not none { return above }
+  @last_measured_at(above, left_dam)
+}
 
-  farms.all(name => {
+// Whether a finding can judge the water that reached its gauge in an hour of the season. That has
+// to have been last measured at the top of its stretch, and to have passed no farm there in her
+// turn.
+fn Season.can_judge(self, finding: Finding, hour: Size) -> Bool {
+  left_dam = hour - @travel_hours(finding.gauge)
+  top = @last_measured_at(finding.gauge, left_dam)
+  if top != finding.measured_from or (top is none and left_dam < 0) { return false }
+
+  finding.farms.all(name => {
     passed = left_dam + @travel_hours(name)
     not @board.weeks[passed / 168].rotation.is_turn_of(name, passed % 168)
   })
+}
+
+data Stretch { gauge: Text, top: Text?, farms: List<Text> }
+
+fn Season.stretch(self, gauge: Str, week: Size) -> Stretch {
+  farms = @farms_above(gauge, week)
+  Stretch { gauge, top: farms.first_where(name => @reading(name, week * 168) is not none), farms }
+}
+
+// Those of a week's gauges, and then any that were different the week before.
+fn Season.stretches(self, week: Size) -> List<Stretch> {
+  gauges = @board.weeks[week].gauges.map(gauge => @board.village.farms[gauge.farm].name)
+  var stretches = gauges.map(gauge => @stretch(gauge, week))
+  for gauge in gauges { stretches.push_unique(@stretch(gauge, max(week - 1, 0))) }
+
+  stretches
 }
 
 // The same weeks with no clearing, in which only `thief` may break a turn. Besides the thefts that
@@ -162,12 +183,11 @@ fn expect_theft_reported(farms: DrawnFarms, weeks: DrawnWeeks, thief: u8, leak: 
   robbed = play_season(farms, with_one_thief(weeks, thief, leak))
   for at, week in robbed.board.weeks {
     findings = robbed.findings(at)
-    expect findings.map(it => robbed.board.farm_named(it.gauge)) == week.gauges.map(it => it.farm)
-    for i, finding in findings {
-      expect finding.farms == robbed.farms_above(finding.gauge, at)
-      judged = List
-        .filled_by(168, hour => hour)
-        .filter(hour => robbed.can_judge(finding.gauge, at * 168 + hour))
+    expect findings.map(it => Stretch { gauge: it.gauge, top: it.measured_from, farms: it.farms })
+      == robbed.stretches(at)
+    for finding in findings {
+      judged =
+        List.filled_by(168, hour => hour).filter(hour => robbed.can_judge(finding, at * 168 + hour))
       expect finding.hours_judged == judged.size
 
       if not finding.farms.has(name_of(robbed.board.village, thief)) {
@@ -175,6 +195,8 @@ fn expect_theft_reported(farms: DrawnFarms, weeks: DrawnWeeks, thief: u8, leak: 
         continue
       }
 
+      farm = robbed.board.farm_named(finding.gauge)
+      i = week.gauges.find_where(it => it.farm == farm) else panic("a finding has a gauge")
       (due, came) = (honest.board.weeks[at].gauges[i].readings, week.gauges[i].readings)
       expect finding.short_hours == judged.filter(hour => came[hour] < due[hour])
       expect finding.missing_liters == judged.sum(hour => due[hour] - came[hour])
