@@ -1,5 +1,5 @@
 import ./game { Game }
-import ./helpers { DrawnFarms, drawn_village }
+import ./helpers { DrawnFarm, DrawnFarms, drawn_village }
 import ./rotation { Release }
 import ./village { Setup }
 
@@ -26,4 +26,19 @@ test "a forecast accounts for all that's released" (farms: DrawnFarms, flow: Flo
   expect seen.released_liters == min(168 * flow, board.reservoir)
   expect seen.released_liters == seen.delivered_liters + seen.lost_liters + seen.spilled_liters
   expect seen.delivered_liters == seen.farms.sum(it => it.liters)
+}
+
+test "a forecast in midweek doesn't tell the tail that its water is gone" {
+  var game = Game(Setup { name: "Short", weeks: 1 }.village())
+  game.close_meeting(1, [])
+  game.run(1, 100)
+  expect of(game.board, game.board.rotation).farms[3]
+    == Share { farm: "Sandy End", liters: 182_019 }
+}
+
+test "a forecast doesn't promise the tail what next week's silt or the harvest will take" {
+  (weeks, liters) = each((2, 75_140), (1, 0))
+  farms = List.filled(24, DrawnFarm { up: 0, hours: 6, seepage: 0 })
+  board = Board(drawn_village(farms, weeks))
+  expect of(board, board.rotation).farms[23].liters == liters
 }
