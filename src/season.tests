@@ -2,6 +2,7 @@
 import ./board { Board }
 import ./layout { Flow }
 import ./canal { Percent }
+import ./forecast
 import ./game { Game }
 import ./helpers { DrawnFarm, DrawnFarms, drawn_village, usual_village }
 import ./holding { Opening }
@@ -51,12 +52,16 @@ fn hold_meeting(edit game: Game, number: Int, drawn: DrawnWeek) {
   game.close_meeting(number, [0])
 }
 
+fn new_game(farms: DrawnFarms, weeks: Int) -> Game {
+  Game(Village { ..drawn_village(farms, weeks), fund: 10_000 })
+}
+
 // `received` has what each farm got in each hour of the season.
 data Season { board: Board, received: List<List<Flow>> }
 
 fn play_season(farms: DrawnFarms, weeks: DrawnWeeks) -> Season {
   var received = List.filled(farms.size, List<Flow>())
-  var game = Game(Village { ..drawn_village(farms, weeks.size), fund: 10_000 })
+  var game = new_game(farms, weeks.size)
   for at, drawn in weeks {
     number = at + 1
     hold_meeting(edit game, number, drawn)
@@ -322,4 +327,35 @@ test "the fields together never get more of an hour's water than left the dam" (
       left[left_dam] -= liters
     }
   }
+}
+
+test "whenever it's read, a forecast is what honest farms get of that week's release" (
+  farms: DrawnFarms,
+  weeks: DrawnWeeks,
+  ends_season: Bool,
+  read_at: u8,
+) {
+  set_time_limit(120s)
+  week = weeks.size
+  var game = new_game(farms, if ends_season { week } else { week + 1 })
+  for at, drawn in weeks {
+    hold_meeting(edit game, at + 1, drawn)
+    game.run(at + 1, if at + 1 < week { 168 } else { Int(read_at) % 168 })
+  }
+
+  promised = forecast.of(game.board, game.board.rotation)
+  game.run(week, 168)
+  var received = List.filled_by(farms.size, farm => game.farmstead(farm).received_by_hour)
+  if not ends_season {
+    game.close_meeting(week + 1, [])
+    game.run(week + 1, 168)
+    for farm, edit hours in received { hours.extend(game.farmstead(farm).received_by_hour) }
+  }
+
+  season = Season { board: game.board, received }
+  for farm, share in promised.farms {
+    expect share.liters == received[farm][season.travel_hours(share.farm)..].first_items(168).sum()
+  }
+
+  expect promised.released_liters == game.board.weeks[week - 1].released.sum()
 }
