@@ -28,4 +28,4 @@
 - Soil starts with 30 mm of water and holds 80. Any more drains away, and does no harm. Earnings can be negative.
 - A farmer sees the silt in the reach that leads to her own gate, but not who cleared it. The meeting sees no silt.
 - A finding supposes that no silt was ever cleared, so a small theft can hide behind clearing. It doesn't judge water that passed one of its farms in her turn. Water is judged in the week when it reaches the gauge.
-- A forecast also supposes that no silt was cleared, and follows one week's release until all of it has left the canal.
+- A forecast also supposes that no silt was cleared, and follows the current week's whole release, whenever it's read, until that has left the canal. It leaves out last week's water. In the season's last week, what won't arrive by the harvest is `in_canal_liters`.

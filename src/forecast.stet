@@ -14,19 +14,23 @@ pub data Forecast is Json {
   delivered_liters: Int,
   lost_liters: Int,
   spilled_liters: Int,
+  in_canal_liters: Int,  // Still on its way at the harvest.
   farms: List<Share>,
 }
 
-// Follows one week's release from today's reservoir until the last of it has left the canal, with
-// the turns repeating. It supposes that nobody has cleared any silt.
+// Follows this week's whole release until it has left the canal or the season ends, with the turns
+// repeating. It supposes that nobody has cleared any silt.
 pub fn of(board: Board, rotation: Rotation) -> Forecast {
   var canal = Canal(Layout(board.village))
   for _ in 1..board.week_number() { canal.settle_silt() }
 
   openings = openings_by_hour(board, rotation)
-  var reservoir = board.reservoir
+  var reservoir = reservoir_at_meeting(board)
   var farms = board.village.farms.map(farm => Share { farm: farm.name, liters: 0 })
-  for elapsed in 0..2 * hours_per_week {
+  weeks = if board.week_number() == board.village.weeks { 1 } else { 2 }
+  for elapsed in 0..weeks * hours_per_week {
+    if elapsed == hours_per_week { canal.settle_silt() }
+
     hour = elapsed % hours_per_week
     release: Flow = if elapsed < hours_per_week {
       min(rotation.release_at(hour), reservoir)
@@ -43,8 +47,13 @@ pub fn of(board: Board, rotation: Rotation) -> Forecast {
     delivered_liters: canal.delivered,
     lost_liters: canal.lost,
     spilled_liters: canal.spilled,
+    in_canal_liters: canal.liters_in_transit(),
     farms,
   }
+}
+
+fn reservoir_at_meeting(board: Board) -> Int {
+  board.reservoir + (board.weeks.get(board.week_number() - 1)?.released.sum() else 0)
 }
 
 // For each hour of the week, how far each gate is open.

@@ -358,4 +358,10 @@ test "whenever it's read, a forecast is what honest farms get of that week's rel
   }
 
   expect promised.released_liters == game.board.weeks[week - 1].released.sum()
+  expect promised.in_canal_liters == 0 or ends_season
+  expect promised.released_liters
+    == promised.delivered_liters
+      + promised.lost_liters
+      + promised.spilled_liters
+      + promised.in_canal_liters
 }
