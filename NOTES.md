@@ -29,3 +29,4 @@
 - A farmer sees the silt in the reach that leads to her own gate, but not who cleared it. The meeting sees no silt.
 - A finding supposes that no silt was ever cleared, so a small theft can hide behind clearing. It doesn't judge water that passed one of its farms in her turn. Water is judged in the week when it reaches the gauge.
 - A forecast also supposes that no silt was cleared, and follows the current week's whole release, whenever it's read, until that has left the canal. It leaves out last week's water. In the season's last week, what won't arrive by the harvest is `in_canal_liters`.
+- A member may use 10,000 `idempotency-key`s a day. A repeat gets the first reply if that was at most 16 KiB, and otherwise 409 `already_done`.

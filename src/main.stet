@@ -33,7 +33,14 @@ fn sign_in(request: http.SignInRequest) -> auth.SignIn<Text> {
   members.identify_caller(request, database.members())
 }
 
-fn main() { serve(saved_state.Options {}) }
+// Each idempotency key keeps its reply in memory for a day, so these two limit one account to about
+// 160 MB. The longest season has 2,688 hours, and a new game of 24 farms is a reply of about 12 KB.
+const max_keys_per_member = 10_000
+const max_kept_reply = 16_384
+
+fn main() {
+  serve(saved_state.Options { max_idempotency_keys_per_caller: max_keys_per_member })
+}
 
 // HOSTS lists the names that the server answers to, and DATA is the folder for its data.
 fn serve(store_options: saved_state.Options) {
@@ -43,6 +50,7 @@ fn serve(store_options: saved_state.Options) {
 
   http_config = http.Config {
     max_body: 65_536,
+    max_kept_response: max_kept_reply,
     logged_params: ["id"],  // The log shows each write's :id, so it mustn't be a secret.
   }
 
