@@ -118,6 +118,16 @@ pub spec fn Board.keeps_decisions_of(self, earlier: Board) -> Bool {
     and every farm: Size { @has_gauge(farm) == earlier.has_gauge(farm) }
 }
 
+// Whether what was proposed and decided on the `earlier` board still stands, or else a meeting has
+// closed since.
+pub fn Board.keeps_agenda(self, earlier: Board) -> Bool {
+  if @weeks.size > earlier.weeks.size { return true }
+  @rotation == earlier.rotation
+    and @fund == earlier.fund
+    and @proposals.first_items(earlier.proposals.size) == earlier.proposals
+    and every farm in 0..@village.farms.size { @has_gauge(farm) == earlier.has_gauge(farm) }
+}
+
 // **The rotation, the gauges and the fund have changed just as the ballots say.**
 pub spec fn Board.obeys_vote(self, earlier: Board, ballots: [Ballot], players: Int) -> Bool {
   carried =

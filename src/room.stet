@@ -133,6 +133,8 @@ pub data Invitation is Json { farm: Name, code: Text }
 
 // Those that haven't been used.
 pub fn Room.invitations(self, member: Str) -> List<Invitation> {
+  claim succeeds == (member == @facilitator)
+
   @check_facilitator(member)
   var unused = List<Invitation>()
   for at, farm in @game.board.village.farms {
@@ -211,7 +213,22 @@ pub fn Room.run(edit self, member: Str, week: Int, until: Hour) {
   @game.run(week, until)
 }
 
-// The last two are for `State.rules`, which asks them of each change that `member` makes.
+// The rest are for `State.rules`, which asks them of each change that `member` makes.
+pub fn Room.keeps_others_places(self, earlier: Room, member: Str) -> Bool {
+  @facilitator == earlier.facilitator
+    and @seats.size == earlier.seats.size
+    and every farm, seat in earlier.seats {
+      match (seat, @seats[farm]) {
+        (:invited(_), :taken(player)) | (:taken(player), :left) => player == member
+        else => seat == @seats[farm]
+      }
+    }
+}
+
+pub fn Room.keeps_agenda(self, earlier: Room) -> Bool {
+  @game.board.keeps_agenda(earlier.game.board)
+}
+
 pub fn Room.keeps_others_moves(self, earlier: Room, member: Str) -> Bool {
   every farm, seat in earlier.seats {
     (seat is :taken(player) and player == member) or @game.keeps_moves(earlier.game, farm)

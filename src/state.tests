@@ -4,9 +4,15 @@ import ./game { Move }
 import ./helpers { usual_village }
 import ./meeting { Ballot }
 import ./refusal { Refusal }
+import ./rotation { Rotation }
+import ./village { Village }
 
-fn new_room(facilitator: Str) -> Room {
-  Room(facilitator, usual_village(), List.filled_by(6, farm => "{facilitator} {farm}"))
+fn new_room(facilitator: Str, fund: Int = 120) -> Room {
+  Room(
+    facilitator,
+    Village { ..usual_village(), fund },
+    List.filled_by(6, farm => "{facilitator} {farm}"),
+  )
 }
 
 fn seat(edit state: State, id: Str, member: Str, code: Str) {
@@ -83,6 +89,40 @@ test "only the facilitator moves a season on, and never back" {
 
   // Nobody voted, and the gates stay as they were, so only the clock shows this one.
   expect not may_undo("fay", 168, room => room.close_meeting("fay", 2, []))
+}
+
+test "a farmer can't take over a game by saving a new one in its place" {
+  expect not is_allowed("ann", state => state.rooms.put("g", new_room("ann")))
+}
+
+test "nobody takes another farmer's seat from her" {
+  expect is_allowed("ann", state => change_game(edit state, room => room.leave_seat("ann")))
+  expect not is_allowed("fay", state => change_game(edit state, room => room.leave_seat("ann")))
+  expect not may_undo("fay", 0, room => room.take_seat("bo", "fay 1"))
+  expect not may_undo(each("fay", "ann"), 0, room => room.leave_seat("ann"))
+}
+
+test "the fund doesn't change without a meeting" {
+  fund = each(120, 500)
+  is_saved = is_allowed("fay", state => {
+    state.rooms.put("g", new_room("fay", fund))
+    seat(edit state, "g", "ann", "fay 0")
+  })
+
+  expect is_saved == (fund == 120)
+}
+
+test "a proposal isn't lost while its meeting is open" {
+  var current = State {}, tx = saved_state.fake_tx("fay", Moment.epoch())
+  current.rooms.insert("g", new_room("fay"))
+  change_game(edit current, room => {
+    _ = room.propose("fay", 1, Rotation { releases: [], turns: [] })
+  })
+
+  var after = copy current
+  after.rooms.put("g", new_room("fay"))
+  saved_state.run_rules(current, after, edit tx)
+  expect tx.broken_rule is not none
 }
 
 test "a member runs at most 50 games" {
