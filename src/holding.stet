@@ -31,6 +31,15 @@ pub spec fn Holding.keeps_choices_of(self, earlier: Holding) -> Bool {
 // Until its farmer says otherwise, a gate is open in its turns and at no other time.
 pub fn Holding.start_week(edit self, farm: Str, rotation: Rotation) {
   claim @field == old @field
+  claim every turn in rotation.turns {
+    if turn.farm == farm {
+      @gate.has(Opening { from: turn.from, to: turn.to, percent: 100 })
+    }
+  }
+
+  claim every it in @gate {
+    rotation.turns.any(turn => turn.farm == farm and turn.from == it.from and turn.to == it.to)
+  }
 
   turns = rotation.turns.filter(turn => turn.farm == farm)
   @gate = turns.map(turn => Opening { from: turn.from, to: turn.to })

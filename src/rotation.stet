@@ -23,6 +23,11 @@ pub data Rotation is Json { releases: List<Release>, turns: List<Turn> }
 // Where releases overlap, the largest applies.
 pub fn Rotation.release_at(self, hour: Hour) -> Flow {
   claim never panics
+  claim every it in @releases {
+    if it.from <= hour < it.to { result >= it.liters_per_hour }
+  }
+
+  claim result == 0 or @releases.any(it => it.from <= hour < it.to and it.liters_per_hour == result)
 
   var largest: Flow = 0
   for release in @releases {
