@@ -1,12 +1,7 @@
 # Notes
 
 ## Open questions
-- **Should the facilitator get a debrief?** The spec gives the meeting only its gauges, and the facilitator sits in the meeting. So she sees no more than it does, even after the harvest. That includes the season's totals of water delivered, lost and spilled, since comparing them with an honest season would give away a broken turn.
-- **Should a broken turn be punished?** The spec names no fine, so there's none. What to do about a report is left to the people in the room.
-- **Is the facilitator trusted with the invitations?** Today she is. Under other accounts she could take the empty farms, vote with them, and read each one's water for the week so far, like a free gauge. A farmer who's given a second code can likewise move to another farm, and propose and clear silt again. Ending invitations at the first hour would limit that, but shut out latecomers.
-- **Should she be able to withdraw an invitation, or remove a player?** She can't, so a code that leaks stays good, and a player who stays away counts against every majority. If she could, she could also choose who votes.
-- **Should a finding use more than its two gauges?** It accuses only when no honest play could explain an hour's reading. So a farmer who has cleared a choked reach can take half of a full canal unreported, and a finding names farms above a fork even if the other branch's gauge suggests that they took nothing. Comparing hours and branches would say more, and be harder to explain.
-- **Should a small meeting announce its counts?** It does, so with two players each can work out the other's ballot. Announcing just the outcome would hide more.
+None.
 
 ## Rules that must always hold
 1. Water released always equals water delivered, lost, spilled and still in the canal.
@@ -16,22 +11,30 @@
 5. Nobody else sees or changes my soil, my harvest, my gate, my ballot or my work on the silt.
 6. The rotation changes, and a gauge is bought, only if most of the players voted for it. The meeting never spends money that it doesn't have.
 7. A move that the service has accepted is never lost, and no hour is run twice.
+8. While a fork is diverted, no water enters a branch that isn't named.
+9. Under a drafted rotation, week after week with turns kept, no farm gets water from another's slot.
 
 ## Other rules
 - The facilitator doesn't farm or vote, and a member has one farm in a game.
+- The facilitator gets no debrief. She sees no more than the meeting does, even after the harvest, and that includes the season's totals of water delivered, lost and spilled.
+- There's no fine for a broken turn. What to do about a report is left to the people in the room.
+- The facilitator is trusted with the invitations, though under other accounts she could take the empty farms, vote with them and read their water. She can't withdraw an invitation or remove a player, so a code that leaks stays good, and a player who stays away counts against every majority.
 - An invitation works once, at any point in the season. A farm whose player leaves, or deletes her account, can't be taken again. Its gate keeps her plan until the week ends, and her ballot isn't counted.
 - Deleting a facilitator's account deletes her games. A deleted account's games and seats go shortly afterward, but it stops counting in a meeting at once.
-- Each farm, and the facilitator, may make two proposals a meeting, and can't change or withdraw them. A rotation has at most 168 releases and 200 turns, and a gate's plan at most 200 openings. A request's body is at most 64 KiB.
-- A farmer may change her ballot until the meeting closes. Not voting counts as wanting no change. The counts are announced, so a unanimous vote isn't secret.
+- Each farm, and the facilitator, may make two proposals a meeting, and can't change or withdraw them. A rotation has at most 168 releases, 200 turns and 200 diversions, and a gate's plan at most 200 openings. A request's body is at most 64 KiB.
+- A farmer may change her ballot until the meeting closes. Not voting counts as wanting no change. Every meeting announces its counts, however small it is. So a unanimous vote isn't secret, and with two players each can work out the other's ballot.
 - If the fund can't pay for every gauge with a majority, those with the most votes are bought, and then those listed first. A gauge reads from the week in which it's bought.
 - Turns may overlap. Of overlapping releases the largest applies, and of overlapping openings the widest.
 - A move names its week, and is refused in any other. A gate's new plan only affects hours that haven't been run.
 - The reservoir is never refilled, and there's no rain. By default it has 350,000 liters for each farm and week, in a season of 8 weeks. When it's empty, the dam stops.
 - The customary rotation spreads the reservoir evenly over the season, up to what a clean reach carries. So with a very large reservoir, a silted canal overflows.
-- A fork divides water by the number of farms on each branch, whoever's turn it is. Water that passes the last gate of a branch is spilled.
+- A fork that isn't diverted divides water by the number of farms on each branch, whoever's turn it is. If diversions name several of its branches in one hour, just those share the water in that way, and naming one twice counts once. Water that passes the last gate of a branch is spilled, and so is what a branch can't hold.
+- Water meets the diversions that are in force when it reaches a fork, even if it left the dam last week. Water that's already in a branch flows on.
 - A clean reach carries 6,000 liters an hour for each farm in the village, and loses 60 liters an hour on top of its seepage. Silt starts at 20 and grows by 12 a week, up to 100, where it halves the reach's capacity and adds 25 to its seepage.
 - Soil starts with 30 mm of water and holds 80. Any more drains away, and does no harm. Earnings can be negative. Every farm gets a share of the fund, rounded down, whether or not it has a player.
 - A farmer sees the silt in the reach that leads to her own gate, but not who cleared it. The meeting sees no silt.
-- A finding supposes that no silt was ever cleared, so a theft can hide behind the water that clearing saved. It doesn't judge water that passed one of its farms in her turn. Water is judged in the week when it reaches the gauge.
-- A forecast also supposes that no silt was cleared, and follows the current week's whole release, whenever it's read, until that has left the canal. It leaves out last week's water. In the season's last week, what won't arrive by the harvest is `in_canal_liters`.
+- A finding uses two gauges, or a gauge and the dam, and accuses only when no honest play could explain an hour's reading. It supposes that no silt was ever cleared, so a farmer who has cleared a choked reach can take half of a full canal unreported. It names farms above a fork even if the other branch's gauge suggests that they took nothing.
+- A finding doesn't judge water that passed one of its farms in her turn, or that was diverted away at any fork between the dam and its gauge, even one above its own stretch. Water is judged in the week when it reaches the gauge.
+- A forecast also supposes that no silt was cleared, and follows the current week's whole release, whenever it's read, until that has left the canal. Its turns and diversions repeat in the next week. It leaves out last week's water. In the season's last week, what won't arrive by the harvest is `in_canal_liters`.
+- Trying a rotation or drafting one changes nothing, uses no proposal and draws only on what the meeting knows. A draft's order is refused if it's empty or has a slot under one hour, and then for `unknown_farm`, `repeated_farm` or `too_many_hours`, in that order.
 - A member may use 10,000 `idempotency-key`s a day. A repeat gets the first reply if that was at most 16 KiB, and otherwise 409 `already_done`.
