@@ -79,13 +79,20 @@ pub fn Board.proposal(self, number: Int) -> Proposal {
   @proposals.first_where(it => it.number == number) else fail Refusal.unknown_proposal
 }
 
+// A rotation has to fit this village's canal.
+pub fn Board.check_rotation(self, rotation: Rotation) {
+  for turn in rotation.turns { _ = @farm_named(turn.farm) }
+  for diversion in rotation.diversions {
+    if not @village.starts_branch(@farm_named(diversion.toward)) { fail Refusal.not_a_branch }
+  }
+}
+
 // A proposal can't be changed or withdrawn, since somebody may have voted for it.
 pub fn Board.propose(edit self, week: Int, author: Name?, rotation: Rotation) -> Proposal {
   claim identical(self, Board { ..old self, proposals: @proposals })
 
   @check_time(week, :meeting)
-  for turn in rotation.turns { _ = @farm_named(turn.farm) }
-
+  @check_rotation(rotation)
   if @proposals.count(it => it.author == author) >= proposals_per_author {
     fail Refusal.too_many_proposals
   }

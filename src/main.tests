@@ -203,6 +203,57 @@ test "a meeting adopts a rotation and buys a gauge, and the week follows" with s
   })
 }
 
+// A rotation with nothing but the same diversion, `copies` times.
+fn diverting(toward: Str, from: Int = 0, to: Int = 1, copies: Size = 1) -> Text {
+  diversion = json.object().put("toward", toward).put("from", from).put("to", to).finish()
+  `{"releases":[],"turns":[],"diversions":[LIST]}`.replace(
+    "LIST",
+    List.filled(copies, diversion).join(","),
+  )
+}
+
+test "diversions are proposed, adopted and kept with their rotation" with scenarios {
+  with_server(() => {
+    table = new_table("fay", ["ann"])
+    (ann, proposals) = (table.farmers[0], "{table.week(1)}/proposals")
+    expect ann.get(table.game).json_at("rotation.diversions") == "[]"
+    expect ann.post(proposals, all_to_the_mill).json_at("rotation.diversions") == "[]"
+
+    rotation = diverting("Acacia", 5, 9)
+    expect ann.post(proposals, rotation).json_at("rotation") == rotation
+    expect ann.put("{table.week(1)}/ballot", `{"proposal":2}`).status() == 204
+    expect table.close_meeting(1).json_at("rotation") == rotation
+    expect table.run(1).status() == 200
+
+    cut_power()
+    expect table.close_meeting(2).json_at("rotation") == rotation
+    expect ann.get(table.game).json_at("rotation") == rotation
+  })
+}
+
+test "a diversion has to name a branch, in a span of the week" with scenarios {
+  with_server(() => {
+    table = new_table("fay", [])
+    (fay, path) = (table.facilitator, "{table.week(1)}/proposals")
+    for (farm, error) in [
+      ("Sandy End", "not_a_branch"),
+      ("Fork", "not_a_branch"),
+      ("Headgate", "not_a_branch"),
+      ("Nowhere", "unknown_farm"),
+    ] {
+      refused = fay.post(path, diverting(farm))
+      expect refused.status() == 400 and refused.text_at("error") == error
+    }
+
+    for (from, to) in [(3, 3), (4, 3), (-1, 3), (0, 169)] {
+      expect fay.post(path, diverting("Mill", from, to)).status() == 400
+    }
+
+    expect fay.post(path, diverting("Mill", copies: 201)).status() == 400
+    expect fay.post(path, diverting("Mill", 0, 168, copies: 200)).status() == 201
+  })
+}
+
 test "the ballot of a farmer who has just deleted her account buys no gauge" with scenarios {
   with_server(() => {
     table = new_table("fay", ["ann"])

@@ -1,4 +1,5 @@
-// A week's agreement: when the dam releases water, and when each farm may open its gate.
+// A week's agreement: when the dam releases water, which way the forks send it, and when each farm
+// may open its gate.
 import json { Json }
 import ./layout { Flow, Layout }
 import ./village { Name, Village }
@@ -16,7 +17,17 @@ pub data Release is Json { from: Hour, to: Hour, liters_per_hour: Flow }
 pub data Turn is Json { farm: Name, from: Hour, to: Hour }
   where from < to, "`from` has to be before `to`"
 
-pub data Rotation is Json { releases: List<Release>, turns: List<Turn> }
+// `toward` is the first farm on one of a fork's branches, and the hours are those at the fork.
+pub data Diversion is Json { toward: Name, from: Hour, to: Hour }
+  where from < to, "`from` has to be before `to`"
+
+pub type Diversions = List<Diversion> where it.size <= 200
+
+pub data Rotation is Json {
+  releases: List<Release>,
+  turns: List<Turn>,
+  diversions: Diversions = [],
+}
   where releases.size <= hours_per_week and turns.size <= 200,
     "may have up to 168 releases and 200 turns"
 

@@ -40,6 +40,11 @@ pub fn Village.has_distinct_names(self) -> Bool {
   }
 }
 
+// Whether the farm is just below a fork: a gate, or the dam, that feeds two or more reaches.
+pub fn Village.starts_branch(self, farm: Size) -> Bool {
+  @farms.count(other => other.below == @farms[farm].below) >= 2
+}
+
 // How long water takes from the dam to a farm's gate, from the facilitator's own description.
 pub spec fn hours_from_dam(farms: [Farm], at: Int) -> Int {
   decreases max(at, 0)
