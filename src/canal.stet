@@ -66,8 +66,14 @@ pub fn Canal.new(layout: Layout) -> Canal {
 
 pub fn Canal.liters_in_transit(self) -> Int { @channels.sum(channel => channel.parcels.sum()) }
 
-// Runs one hour, with each farm's gate open as `openings` says.
-pub fn Canal.flow(edit self, release: Flow, openings: [Percent]) -> List<AtGate> {
+// Runs one hour, with each farm's gate open as `openings` says, and the forks diverted toward the
+// `named` reaches.
+pub fn Canal.flow(
+  edit self,
+  release: Flow,
+  openings: [Percent],
+  named: [Size] = [],
+) -> List<AtGate> {
   require openings.size == @channels.size
   claim @layout == old @layout and @releases == old @releases + [release]
   claim result.size == openings.size
@@ -105,7 +111,7 @@ pub fn Canal.flow(edit self, release: Flow, openings: [Percent]) -> List<AtGate>
 
     reach = @layout.reaches[at]
     source = if reach.upstream is some(above) { above + 1 } else { 0 }
-    inflow = reach.share_of(waiting[source])
+    inflow = @layout.share_of(at, waiting[source], named)
     waiting[source] -= inflow
 
     moved = channel.advance(reach, inflow)

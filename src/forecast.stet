@@ -19,12 +19,13 @@ pub data Forecast is Json {
 }
 
 // Follows this week's whole release until it has left the canal or the season ends, with the turns
-// repeating. It supposes that nobody has cleared any silt.
+// and diversions repeating. It supposes that nobody has cleared any silt.
 pub fn of(board: Board, rotation: Rotation) -> Forecast {
   var canal = Canal(Layout(board.village))
   for _ in 1..board.week_number() { canal.settle_silt() }
 
   openings = openings_by_hour(board, rotation)
+  named = rotation.named_by_hour(board.village.farms)
   var reservoir = reservoir_at_meeting(board)
   var farms = board.village.farms.map(farm => Share { farm: farm.name, liters: 0 })
   weeks = if board.week_number() == board.village.weeks { 1 } else { 2 }
@@ -39,7 +40,9 @@ pub fn of(board: Board, rotation: Rotation) -> Forecast {
     }
 
     reservoir -= release
-    for at, gate in canal.flow(release, openings[hour]) { farms[at].liters += gate.taken }
+    for at, gate in canal.flow(release, openings[hour], named[hour]) {
+      farms[at].liters += gate.taken
+    }
   }
 
   Forecast {

@@ -255,7 +255,9 @@ fn Game.run_hour(edit self) {
   }
 
   hour = @board.hour()
-  gates = @canal.flow(@board.next_release(), @holdings.map(holding => holding.opening_at(hour)))
+  openings = @holdings.map(holding => holding.opening_at(hour))
+  named = @board.rotation.named_at(@board.village.farms, hour)
+  gates = @canal.flow(@board.next_release(), openings, named)
   for farm, edit holding in @holdings { holding.pass_hour(gates[farm].taken) }
 
   @board.record_hour(gates)

@@ -61,6 +61,29 @@ pub type Layout { pub readonly reaches: List<Reach> }
 
 pub Layout is store.Row, Equal
 
+// Whether the fork at the top of reach `at` sends all its water down other branches. `named` has
+// the reaches that diversions name in this hour, each once.
+pub fn Layout.is_shut(self, at: Size, named: [Size]) -> Bool {
+  not named.has(at) and named.any(other => @reaches[other].upstream == @reaches[at].upstream)
+}
+
+// What goes down reach `at`, of the water that the earlier branches of its fork left `waiting`. At
+// a fork that's diverted, the named branches share it as if there were no others.
+pub fn Layout.share_of(self, at: Size, waiting: Flow, named: [Size]) -> Flow {
+  claim result <= waiting
+
+  reach = @reaches[at]
+  if @is_shut(at, named) { return 0 }
+  if not named.has(at) { return reach.share_of(waiting) }
+
+  var whole = reach.part
+  for other in named {
+    if other > at and @reaches[other].upstream == reach.upstream { whole += @reaches[other].part }
+  }
+
+  Reach { ..reach, whole }.share_of(waiting)
+}
+
 // The reach is as long and as leaky as the facilitator said, and starts where she said.
 pub fn Reach.leads_to(self, farms: [Farm], at: Int) -> Bool {
   0 <= at < farms.size

@@ -2,7 +2,7 @@
 // may open its gate.
 import json { Json }
 import ./layout { Flow, Layout }
-import ./village { Name, Village }
+import ./village { Farm, Name, Village }
 
 pub const hours_per_week = 168
 
@@ -50,6 +50,31 @@ pub fn Rotation.release_at(self, hour: Hour) -> Flow {
 
 pub fn Rotation.is_turn_of(self, farm: Str, hour: Hour) -> Bool {
   @turns.any(turn => turn.from <= hour < turn.to and turn.farm == farm)
+}
+
+// The reaches that diversions name in this hour, each once.
+pub fn Rotation.named_at(self, farms: [Farm], hour: Hour) -> List<Size> {
+  var named = List<Size>()
+  for at, farm in farms {
+    if @diversions.any(it => it.from <= hour < it.to and it.toward == farm.name) { named.push(at) }
+  }
+
+  named
+}
+
+// The same for each hour of the week, which is much quicker than asking about them one by one.
+pub fn Rotation.named_by_hour(self, farms: [Farm]) -> List<List<Size>> {
+  var named = List.filled(hours_per_week, List<Size>())
+  for at, farm in farms {
+    for diversion in @diversions {
+      if diversion.toward != farm.name { continue }
+      for hour in diversion.from..diversion.to {
+        if named[hour].last() != at { named[hour].push(at) }
+      }
+    }
+  }
+
+  named
 }
 
 // The rotation that a village starts with. It spreads the reservoir evenly over the season, and

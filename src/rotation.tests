@@ -24,6 +24,18 @@ test "the largest of overlapping releases applies" {
   expect [3, 4, 5, 6, 7].map(hour => rotation.release_at(hour)) == [0, 100, 900, 900, 0]
 }
 
+test "a branch is named once in each hour of its diversions" (drawn: List<(u8, u8, u8)>) {
+  farms = usual_village().farms
+  diversions = drawn.first_items(200).map(((farm, start, hours)) => {
+    from = Int(start) % 168
+    Diversion { toward: farms[farm % 6].name, from, to: min(from + 1 + hours, 168) }
+  })
+
+  rotation = Rotation { releases: [], turns: [], diversions }
+  expect rotation.named_by_hour(farms)
+    == List.filled_by(168, hour => rotation.named_at(farms, hour))
+}
+
 test "if the customary turns are kept, every farm has one and no water runs off" (
   farms: DrawnFarms,
 ) {
