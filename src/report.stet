@@ -4,7 +4,7 @@
 // A gauge checks the stretch between it and the next gauge upstream, or the dam. Each hour's water
 // is followed down that stretch as if every gate were shut and nobody had ever cleared any silt.
 // Honest farmers can't leave less than that, unless the water passed one of them in her turn, and
-// then the hour isn't judged.
+// then the hour isn't judged. Nor is one whose water was diverted away from the gauge.
 import json { Json }
 import ./canal { uncleared_silt }
 import ./layout { Flow, Layout, Silt }
@@ -26,7 +26,15 @@ pub data Finding is Json {
 // finding for each gauge, and then a second for each one whose stretch a new gauge has shortened.
 pub fn findings(village: Village, before: Week?, week: Week) -> List<Finding> {
   layout = Layout(village)
-  records = Records { village, layout, before, week }
+  records = Records {
+    village,
+    layout,
+    before,
+    week,
+    named_before: before?.rotation.named_by_hour(village.farms),
+    named: week.rotation.named_by_hour(village.farms),
+  }
+
   var found = List<Finding>(), carried_over = List<Finding>()
   for gauge in week.gauges {
     stretch = stretch_above(layout, week, gauge.farm)
@@ -64,12 +72,21 @@ fn stretch_above(layout: Layout, week: Week, farm: Size) -> List<Size> {
 }
 
 // In these methods, an hour below 0 is in the week before.
-type Records { village: read Village, layout: read Layout, before: read Week?, week: read Week }
+type Records {
+  village: read Village,
+  layout: read Layout,
+  before: read Week?,
+  week: read Week,
+  // The reaches that diversions name, in each hour of those two weeks.
+  named_before: List<List<Size>>?,
+  named: List<List<Size>>,
+}
 
 fn Records.judge(self, gauge: Gauge, stretch: [Size], until: Int) -> Finding {
   gates = stretch.filter_map(reach => @layout.reaches[reach].upstream)
   var hours_judged = 0, short_hours = List<Hour>(), missing_liters = 0
   for hour, reading in gauge.readings.first_items(until) {
+    if @was_diverted_from(gauge.farm, hour) { continue }
     least = @least_honest_reading(stretch, hour) else continue
     hours_judged += 1
     if reading < least {
@@ -86,6 +103,17 @@ fn Records.judge(self, gauge: Gauge, stretch: [Size], until: Int) -> Finding {
     is_turn_broken: not short_hours.is_empty(),
     short_hours,
     missing_liters,
+  }
+}
+
+// Whether any fork on the way from the dam turned away the water that was due at this gate.
+fn Records.was_diverted_from(self, farm: Size, arrival: Int) -> Bool {
+  var at = farm, hour = arrival
+  loop {
+    reach = @layout.reaches[at]
+    hour -= reach.hours
+    if @layout.is_shut(at, @named_at(hour)) { return true }
+    at = reach.upstream else return false
   }
 }
 
@@ -111,12 +139,13 @@ fn Records.hours_along(self, stretch: [Size]) -> Int {
 // What reaches the end of reach `at`, of the water that came to its fork in `hour`.
 fn Records.carried(self, at: Size, at_fork: Flow, hour: Int) -> Flow {
   reach = @layout.reaches[at]
+  named = @named_at(hour)
   var left = at_fork
-  for earlier in @layout.reaches[..at] {
-    if earlier.upstream == reach.upstream { left -= earlier.share_of(left) }
+  for earlier, other in @layout.reaches[..at] {
+    if other.upstream == reach.upstream { left -= @layout.share_of(earlier, left, named) }
   }
 
-  var water = reach.holds(reach.share_of(left), @most_silt(hour))
+  var water = reach.holds(@layout.share_of(at, left, named), @most_silt(hour))
   for now in hour..hour + reach.hours { water = reach.after_an_hour(water, @most_silt(now)) }
 
   water
@@ -140,6 +169,11 @@ fn Records.had_turn(self, farm: Size, hour: Int) -> Bool? {
     @village.farms[farm].name,
     hour.floor_mod(hours_per_week),
   )
+}
+
+fn Records.named_at(self, hour: Int) -> [Size] {
+  if hour >= 0 { return @named[hour] }
+  (@named_before else return [])[hours_per_week + hour]
 }
 
 fn Records.week_of(self, hour: Int) -> read Week? {

@@ -8,7 +8,7 @@ import ./helpers { DrawnFarm, DrawnFarms, drawn_village, usual_village }
 import ./holding { Opening }
 import ./meeting { Ballot }
 import ./report { Finding }
-import ./rotation { Hour, Release, Rotation, Turn }
+import ./rotation { Diversion, Hour, Release, Rotation, Turn }
 import ./village { Village }
 
 // `farm` is taken modulo the number of farms.
@@ -17,6 +17,7 @@ data Span { farm: u8, from: u8, hours: u8 }
 data DrawnWeek {
   releases: List<(Span, u16)>,
   turns: List<Span>,
+  diversions: List<Span>,  // Here `farm` counts just the farms that start a branch.
   keeps_rotation: Bool,
   gauges: [Bool; 24],
   thefts: List<(Span, Percent)>,
@@ -41,7 +42,16 @@ fn hold_meeting(edit game: Game, number: Int, drawn: DrawnWeek) {
     Turn { farm: name_of(village, span.farm), from: span.start(), to: span.end() }
   })
 
-  _ = game.propose(number, none, Rotation { releases, turns })
+  branches = village.farms.filter(farm => village.farms.count(it => it.below == farm.below) > 1)
+  diversions = drawn.diversions.first_items(if branches.is_empty() { 0 } else { 20 }).map(span => {
+    Diversion {
+      toward: branches[span.farm % branches.size].name,
+      from: span.start(),
+      to: span.end(),
+    }
+  })
+
+  _ = game.propose(number, none, Rotation { releases, turns, diversions })
 
   var ballot = Ballot { proposal: if drawn.keeps_rotation { none } else { 1 } }
   for at, farm in village.farms {
@@ -141,13 +151,30 @@ fn Season.last_measured_at(self, name: Str, left_dam: Int) -> Text? {
   @last_measured_at(above, left_dam)
 }
 
+// Whether the water that left the dam in an hour of the season met a fork on its way to this farm
+// that was diverted toward other branches alone.
+fn Season.is_diverted_from(self, name: Str, left_dam: Int) -> Bool {
+  farms = @board.village.farms
+  farm = farms[@board.farm_named(name)]
+  at_fork = left_dam + @travel_hours(name) - farm.hours
+  if at_fork < 0 { return false }
+
+  open = @board.weeks[at_fork / 168].rotation.diversions.filter(it => {
+    it.from <= at_fork % 168 < it.to and farms[@board.farm_named(it.toward)].below == farm.below
+  })
+
+  if not open.is_empty() and not open.any(it => it.toward == name) { return true }
+  farm.below is some(above) and @is_diverted_from(above, left_dam)
+}
+
 // Whether a finding can judge the water that reached its gauge in an hour of the season. That has
-// to have been last measured at the top of its stretch, and to have passed no farm there in her
-// turn.
+// to have been last measured at the top of its stretch, to have passed no farm there in her turn,
+// and not to have been diverted away.
 fn Season.can_judge(self, finding: Finding, hour: Size) -> Bool {
   left_dam = hour - @travel_hours(finding.gauge)
   top = @last_measured_at(finding.gauge, left_dam)
   if top != finding.measured_from or (top is none and left_dam < 0) { return false }
+  if @is_diverted_from(finding.gauge, left_dam) { return false }
 
   finding.farms.all(name => {
     passed = left_dam + @travel_hours(name)
@@ -267,9 +294,58 @@ test "another gauge never hides a theft, wherever and whenever it's bought" (
   var plan = with_one_thief(weeks, thief, leak)
   for edit week in plan { week.keeps_rotation = true }
 
+  expect_gauge_hides_nothing(farms, plan, site, bought_in)
+}
+
+fn expect_gauge_hides_nothing(farms: DrawnFarms, take plan: DrawnWeeks, site: u8, bought_in: u8) {
   reported = play_season(farms, plan).robbed_releases()
-  plan[bought_in % weeks.size].gauges[site % farms.size] = true
+  plan[bought_in % plan.size].gauges[site % farms.size] = true
   expect play_season(farms, plan).robbed_releases().has_all(reported)
+}
+
+test "nor does another gauge hide a theft from a diverted stream" (
+  farms: DrawnFarms,
+  weeks: DrawnWeeks,
+  thief: u8,
+  leak: Percent,
+  site: u8,
+  bought_in: u8,
+) {
+  set_time_limit(120s)
+  plan = with_steady_release(with_one_thief(weeks, thief, leak))
+  expect_gauge_hides_nothing(farms, plan, site, bought_in)
+}
+
+// The same weeks, each under its own rotation, and with the dam never shut. So there's water at the
+// forks whenever they're diverted, and as the weeks change.
+fn with_steady_release(weeks: DrawnWeeks) -> DrawnWeeks {
+  releases: List<(Span, u16)> = [(Span { farm: 0, from: 0, hours: 167 }, 4_000)]
+  weeks.map(week => DrawnWeek { ..week, releases, keeps_rotation: false })
+}
+
+test "a theft from a diverted stream is reported to the liter" (
+  farms: DrawnFarms,
+  weeks: DrawnWeeks,
+  thief: u8,
+  leak: Percent,
+) {
+  set_time_limit(120s)
+  _ = expect_theft_reported(farms, with_steady_release(weeks), thief, leak)
+}
+
+test "no field or gauge gets water that was diverted away from it" (
+  farms: DrawnFarms,
+  weeks: DrawnWeeks,
+) {
+  set_time_limit(120s)
+  season = play_season(farms, with_steady_release(weeks))
+  for at, farm in season.board.village.farms {
+    for hour, liters in season.received[at] {
+      if liters > 0 or (season.reading(farm.name, hour) else 0) > 0 {
+        expect not season.is_diverted_from(farm.name, hour - season.travel_hours(farm.name))
+      }
+    }
+  }
 }
 
 test "a farm with no gauge below it leaves no trace on the board, whatever it takes or clears" (
@@ -302,6 +378,7 @@ test "one gauge at the end of the longest canal shows a leak at any gate above i
   week = DrawnWeek {
     releases: [],
     turns: [],
+    diversions: [],
     keeps_rotation: true,
     gauges,
     thefts: [],
