@@ -55,6 +55,12 @@ pub fn of(board: Board, rotation: Rotation) -> Forecast {
   }
 }
 
+// The forecast that a rotation would have as a proposal this week.
+pub fn try_out(board: Board, rotation: Rotation) -> Forecast {
+  board.check_rotation(rotation)
+  of(board, rotation)
+}
+
 fn reservoir_at_meeting(board: Board) -> Int {
   board.reservoir + (board.weeks.get(board.week_number() - 1)?.released.sum() else 0)
 }

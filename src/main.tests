@@ -234,7 +234,8 @@ test "diversions are proposed, adopted and kept with their rotation" with scenar
 test "a diversion has to name a branch, in a span of the week" with scenarios {
   with_server(() => {
     table = new_table("fay", [])
-    (fay, path) = (table.facilitator, "{table.week(1)}/proposals")
+    fay = table.facilitator
+    (path, success) = each(("{table.week(1)}/proposals", 201), ("{table.game}/forecast", 200))
     for (farm, error) in [
       ("Sandy End", "not_a_branch"),
       ("Fork", "not_a_branch"),
@@ -250,7 +251,7 @@ test "a diversion has to name a branch, in a span of the week" with scenarios {
     }
 
     expect fay.post(path, diverting("Mill", copies: 201)).status() == 400
-    expect fay.post(path, diverting("Mill", 0, 168, copies: 200)).status() == 201
+    expect fay.post(path, diverting("Mill", 0, 168, copies: 200)).status() == success
   })
 }
 
@@ -308,6 +309,26 @@ test "the meeting can compare a proposal with the rotation in force" with scenar
     expect seen.int_at("proposals.0.farms.2.liters")
       == seen.int_at("proposals.0.delivered_liters")
       > 0
+  })
+}
+
+test "a rotation can be tried in any phase, and has the forecast of a proposal" with scenarios {
+  with_server(() => {
+    table = new_table("fay", ["ann"], `{"name":"Dryford","weeks":2}`)
+    (ann, path) = (table.farmers[0], "{table.game}/forecast")
+    for week in 1..=2 {
+      expect ann.post("{table.week(week)}/proposals", all_to_the_mill).status() == 201
+      proposed = ann.get(path).json_at("proposals.0")
+      expect ann.post(path, all_to_the_mill).body == proposed
+      expect table.close_meeting(week).status() == 200 and table.run(week, 100).status() == 200
+      expect table.facilitator.post(path, all_to_the_mill).body == proposed
+      expect table.run(week).status() == 200
+    }
+
+    expect ann.post(path, all_to_the_mill).int_at("released_liters") == 200_000
+    expect ann.post(path, all_to_the_mill.replace("Mill", "Nowhere")).text_at("error")
+      == "unknown_farm"
+    expect sign_up("bo").post(path, each(all_to_the_mill, diverting("Nowhere"))).status() == 404
   })
 }
 
@@ -475,6 +496,11 @@ test "a season goes the same way if the power fails after every move" with scena
   with_server(() => expect transcript(cut_power) == calm)
 }
 
+// Without a request of the scene's to start from, `two_worlds` makes up more than a test can hold.
+fn Table.try_plans(self, person: TestClient) {
+  expect person.post("{@game}/forecast", all_to_the_mill).status() == 200
+}
+
 // The next tests run in two worlds, with the secret in only one. Then the outsiders try every
 // route, and the test fails if they're sent anything different.
 test "nobody can tell what Ann has planted or how she has voted" with scenarios {
@@ -494,6 +520,7 @@ test "nobody can tell what Ann has planted or how she has voted" with scenarios 
         outsiders: outsiders,
         () => ann.put("{table.week(1)}/ballot", `{"gauges":["Mill"]}`),
       )
+      table.try_plans(table.farmers[1])
     },
     except: ["POST /games/:id/weeks/:week/close"],  // That announces the counts.
   )
@@ -515,6 +542,7 @@ test "a broken turn below the last gauge is hidden from the meeting" with scenar
       () => bo.put("{table.week(1)}/gate", always_open),
     )
     expect table.run(1, 160).status() == 200
+    table.try_plans(ann)
     worlds.also_get([table.week(1)])
   })
 }
@@ -538,6 +566,7 @@ fn Table.watch_until_harvest(self, farmer: TestClient) {
   @look_and_try(farmer, 1)
   expect @run(1).status() == 200
   expect farmer.get("{@game}/forecast").status() == 200
+  @try_plans(farmer)
   @look_and_try(farmer, 2)
   expect @close_meeting(2).status() == 200
   @look_and_try(farmer, 2)
@@ -679,12 +708,14 @@ test "an old session needs the password to delete the account" with scenarios {
 // A customer is one village.
 fn set_up_customer(name: Str) -> Customer {
   setup = `{"name":"NAME","weeks":3,"reservoir_liters":3000000,"fund":150,"farms":[`
-    + `{"name":"a","hours":1,"seepage":5},{"name":"b","below":"a"},{"name":"NAME","below":"b"}]}`
+    + `{"name":"a","hours":1,"seepage":5},{"name":"b","below":"a"},{"name":"NAME","below":"b"},`
+    + `{"name":"c","below":"a"}]}`
   table = new_table(name, ["{name}a"], setup.replace("NAME", name))
   (farmer, spare) = (table.farmers[0], sign_up("{name}b"))
-  rotation =
-    `{"releases":[{"from":0,"to":9,"liters_per_hour":900}],"turns":[{"farm":"b","from":4,"to":9}]}`
+  rotation = `{"releases":[{"from":0,"to":9,"liters_per_hour":900}],`
+    + `"turns":[{"farm":"b","from":4,"to":9}],"diversions":[{"toward":"b","from":1,"to":6}]}`
   expect farmer.post("{table.week(1)}/proposals", rotation).status() == 201
+  expect farmer.post("{table.game}/forecast", rotation).status() == 200
   ballot = `{"proposal":1,"gauges":["NAME"]}`.replace("NAME", name)
   expect farmer.put("{table.week(1)}/ballot", ballot).status() == 204
   expect farmer.put("{table.game}/crop", `{"crop":"millet"}`).status() == 204

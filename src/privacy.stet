@@ -1,5 +1,7 @@
 // Proves that what a member is told about a game doesn't depend on anyone else's secrets. Nothing
-// calls this code. The forecast is left out, since its type gives it nothing but the board.
+// calls this code. The meeting's forecasts are left out, since their type gives them nothing but
+// the board.
+import ./forecast { Forecast }
 import ./game { Farmstead, Move }
 import ./meeting { Proposal }
 import ./refusal { Refusal }
@@ -16,6 +18,7 @@ pub type Ask =
   | farm
   | play(Move)
   | propose(week: Int, rotation: Rotation)
+  | try_rotation(Rotation)
   | take_seat(code: Text)
   | leave_seat
 
@@ -26,6 +29,7 @@ type Answer =
   | invitations(List<Invitation>)
   | farm(Farmstead)
   | proposed(Proposal)
+  | forecast(Forecast)
   | done
   | refused(Refusal)
 
@@ -38,6 +42,7 @@ fn answer(edit room: Room, member: Str, ask: Ask) -> Answer fails nothing {
       :invitations => return :invitations(room.invitations(member))
       :farm => return :farm(room.farmstead(member))
       :propose(week, rotation) => return :proposed(room.propose(member, week, rotation))
+      :try_rotation(rotation) => return :forecast(forecast.try_out(room.board(member), rotation))
       :play(move) => room.play(member, move)
       :take_seat(code) => room.take_seat(member, code)
       :leave_seat => room.leave_seat(member)

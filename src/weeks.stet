@@ -16,6 +16,7 @@ pub fn add_routes(edit router: http.Router<Text>) {
   router.write("POST /games/:id/weeks/:week/run", run)
   router.read("GET /games/:id/weeks/:week", show_report)
   router.read("GET /games/:id/forecast", forecast_choices)
+  router.read("POST /games/:id/forecast", try_rotation)
 }
 
 fn propose(
@@ -74,4 +75,8 @@ fn forecast_choices(caller: SignedIn<Text>, request: Request, id: Str) -> Choice
     proposals = board.proposals.map(proposal => forecast.of(board, proposal.rotation))
     Choices { current: forecast.of(board, board.rotation), proposals }
   })
+}
+
+fn try_rotation(caller: SignedIn<Text>, request: Request, id: Str, rotation: Rotation) -> Forecast {
+  rooms.read(request, id, room => forecast.try_out(room.board(caller.id), rotation))
 }
