@@ -61,6 +61,14 @@ pub type Layout { pub readonly reaches: List<Reach> }
 
 pub Layout is store.Row, Equal
 
+// Whether the farm's water comes through reach `at`.
+pub fn Layout.serves(self, at: Size, farm: Size) -> Bool {
+  var reach = farm
+  while reach != at { reach = @reaches[reach].upstream else return false }
+
+  true
+}
+
 // Whether the fork at the top of reach `at` sends all its water down other branches. `named` has
 // the reaches that diversions name in this hour, each once.
 pub fn Layout.is_shut(self, at: Size, named: [Size]) -> Bool {

@@ -12,6 +12,8 @@ pub table Refusal    | status: u16 | message: error.Sentence {
   season_is_over     | 409         | "the season is over"
   unknown_farm       | 400         | "the village has no such farm"
   not_a_branch       | 400         | "a diversion has to name the first farm on a branch of a fork"
+  repeated_farm      | 400         | "an order may name each farm only once"
+  too_many_hours     | 400         | "an order's slots may add up to 168 hours at most"
   unknown_proposal   | 400         | "the open meeting has no such proposal"
   too_many_proposals | 409         | "you've made your two proposals for this meeting"
   has_gauge          | 409         | "that farm already has a gauge"

@@ -97,7 +97,7 @@ pub fn customary(village: Village) -> Rotation {
 }
 
 // A turn that would run past the end of the week goes on at its start.
-fn turns_from(farm: Name, start: Size, hours: Hour) -> List<Turn> {
+pub fn turns_from(farm: Name, start: Size, hours: Hour) -> List<Turn> {
   if hours == hours_per_week { return [Turn { farm, from: 0, to: hours_per_week }] }
   from = start % hours_per_week
   to = from + hours
