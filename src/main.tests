@@ -332,6 +332,71 @@ test "a rotation can be tried in any phase, and has the forecast of a proposal" 
   })
 }
 
+fn plan_of(slots: [(Str, Int)], liters_per_hour: Int = 12_500) -> Text {
+  order = slots.map(((farm, hours)) => json.object().put("farm", farm).put("hours", hours).finish())
+  "\{\"liters_per_hour\":{liters_per_hour},\"order\":[{order.join(",")}]}"
+}
+
+test "drafting and trying are free, and a draft can be proposed as it stands" with scenarios {
+  with_server(() => {
+    table = new_table("fay", ["ann"])
+    (ann, drafts, forecasts) = (table.farmers[0], "{table.game}/draft", "{table.game}/forecast")
+    before = ann.get(table.game).body
+    names: [Str] = ["Headgate", "Fork", "Mill", "Sandy End", "Acacia", "Last Ditch"]
+    plan = plan_of(names.map(name => (name, 28)))
+    draft = ann.post(drafts, plan)
+    expect draft.status() == 200 and draft.int_at("forecast.delivered_liters") == 1_720_694
+
+    (rotation, promised) = (draft.json_at("rotation"), draft.json_at("forecast"))
+    undiverted = "\{\"releases\":{draft.json_at("rotation.releases")},"
+      + "\"turns\":{draft.json_at("rotation.turns")}}"
+    for _ in 0..5 {
+      expect ann.post(forecasts, rotation).body == promised
+      tried = ann.post(forecasts, undiverted)
+      expect tried.int_at("spilled_liters") == 468_335 and tried.int_at("farms.5.liters") == 114_766
+    }
+
+    expect ann.get(table.game).body == before
+    for _ in 0..2 {
+      expect ann.post("{table.week(1)}/proposals", rotation).status() == 201
+    }
+
+    expect ann.get(forecasts).json_at("proposals.0") == promised
+    expect ann.post(forecasts, rotation).body == promised
+
+    bo = sign_up("bo")
+    expect bo.post(drafts, plan).status() == 404 and bo.post(forecasts, rotation).status() == 404
+  })
+}
+
+test "a draft is refused for a bad order or flow, in any phase" with scenarios {
+  with_server(() => {
+    table = new_table("fay", [], `{"name":"Dryford","weeks":1}`)
+    (fay, path) = (table.facilitator, "{table.game}/draft")
+    phase = each("meeting", "watering", "harvested")
+    if phase != "meeting" { expect table.close_meeting(1).status() == 200 }
+    if phase == "harvested" { expect table.run(1).status() == 200 }
+
+    for (plan, error) in [
+      (plan_of([("Mill", 1), ("Mill", 1)]), "repeated_farm"),
+      (plan_of([("Mill", 100), ("Acacia", 69)]), "too_many_hours"),
+      (plan_of([("Nowhere", 1)]), "unknown_farm"),
+    ] {
+      refused = fay.post(path, plan)
+      expect refused.status() == 400 and refused.text_at("error") == error
+    }
+
+    expect fay.post(path, plan_of([])).status() == 400
+    for hours in [0, -1] {
+      expect fay.post(path, plan_of([("Mill", hours)])).status() == 400
+    }
+
+    for (flow, status) in [(-1, 400), (0, 200), (1_000_000, 200), (1_000_001, 400)] {
+      expect fay.post(path, plan_of([("Mill", 100), ("Acacia", 68)], flow)).status() == status
+    }
+  })
+}
+
 test "farmers vote, and the facilitator keeps the time" with scenarios {
   with_server(() => {
     table = new_table("fay", ["ann"])
@@ -499,6 +564,7 @@ test "a season goes the same way if the power fails after every move" with scena
 // Without a request of the scene's to start from, `two_worlds` makes up more than a test can hold.
 fn Table.try_plans(self, person: TestClient) {
   expect person.post("{@game}/forecast", all_to_the_mill).status() == 200
+  expect person.post("{@game}/draft", plan_of([("Mill", 10)])).status() == 200
 }
 
 // The next tests run in two worlds, with the secret in only one. Then the outsiders try every
@@ -716,6 +782,7 @@ fn set_up_customer(name: Str) -> Customer {
     + `"turns":[{"farm":"b","from":4,"to":9}],"diversions":[{"toward":"b","from":1,"to":6}]}`
   expect farmer.post("{table.week(1)}/proposals", rotation).status() == 201
   expect farmer.post("{table.game}/forecast", rotation).status() == 200
+  expect farmer.post("{table.game}/draft", plan_of([("b", 9)])).status() == 200
   ballot = `{"proposal":1,"gauges":["NAME"]}`.replace("NAME", name)
   expect farmer.put("{table.week(1)}/ballot", ballot).status() == 204
   expect farmer.put("{table.game}/crop", `{"crop":"millet"}`).status() == 204

@@ -1,6 +1,7 @@
 // Proves that what a member is told about a game doesn't depend on anyone else's secrets. Nothing
 // calls this code. The meeting's forecasts are left out, since their type gives them nothing but
 // the board.
+import ./draft { Draft, Plan }
 import ./forecast { Forecast }
 import ./game { Farmstead, Move }
 import ./meeting { Proposal }
@@ -19,6 +20,7 @@ pub type Ask =
   | play(Move)
   | propose(week: Int, rotation: Rotation)
   | try_rotation(Rotation)
+  | draft(Plan)
   | take_seat(code: Text)
   | leave_seat
 
@@ -30,6 +32,7 @@ type Answer =
   | farm(Farmstead)
   | proposed(Proposal)
   | forecast(Forecast)
+  | draft(Draft)
   | done
   | refused(Refusal)
 
@@ -43,6 +46,7 @@ fn answer(edit room: Room, member: Str, ask: Ask) -> Answer fails nothing {
       :farm => return :farm(room.farmstead(member))
       :propose(week, rotation) => return :proposed(room.propose(member, week, rotation))
       :try_rotation(rotation) => return :forecast(forecast.try_out(room.board(member), rotation))
+      :draft(plan) => return :draft(draft.of(room.board(member), plan))
       :play(move) => room.play(member, move)
       :take_seat(code) => room.take_seat(member, code)
       :leave_seat => room.leave_seat(member)

@@ -2,6 +2,7 @@
 import json { Json }
 import server/http { Created, Reply, Request, Response, SignedIn }
 import server/verbs { Verbs }
+import ./draft { Draft, Plan }
 import ./forecast { Forecast }
 import ./meeting { Ballot }
 import ./rooms
@@ -17,6 +18,7 @@ pub fn add_routes(edit router: http.Router<Text>) {
   router.read("GET /games/:id/weeks/:week", show_report)
   router.read("GET /games/:id/forecast", forecast_choices)
   router.read("POST /games/:id/forecast", try_rotation)
+  router.read("POST /games/:id/draft", draft_rotation)
 }
 
 fn propose(
@@ -79,4 +81,8 @@ fn forecast_choices(caller: SignedIn<Text>, request: Request, id: Str) -> Choice
 
 fn try_rotation(caller: SignedIn<Text>, request: Request, id: Str, rotation: Rotation) -> Forecast {
   rooms.read(request, id, room => forecast.try_out(room.board(caller.id), rotation))
+}
+
+fn draft_rotation(caller: SignedIn<Text>, request: Request, id: Str, plan: Plan) -> Draft {
+  rooms.read(request, id, room => draft.of(room.board(caller.id), plan))
 }
