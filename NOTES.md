@@ -21,7 +21,7 @@ None.
 - The facilitator is trusted with the invitations, though under other accounts she could take the empty farms, vote with them and read their water. She can't withdraw an invitation or remove a player, so a code that leaks stays good, and a player who stays away counts against every majority.
 - An invitation works once, at any point in the season. A farm whose player leaves, or deletes her account, can't be taken again. Its gate keeps her plan until the week ends, and her ballot isn't counted.
 - Deleting a facilitator's account deletes her games. A deleted account's games and seats go shortly afterward, but it stops counting in a meeting at once.
-- Each farm, and the facilitator, may make two proposals a meeting, and can't change or withdraw them. A rotation has at most 168 releases, 200 turns and 200 diversions, and a gate's plan at most 200 openings. A request's body is at most 64 KiB.
+- Each farm, and the facilitator, may make two proposals a meeting, and can't change or withdraw them. A rotation has at most 168 releases, 200 turns and 200 diversions, and a gate's plan at most 200 openings. A request's body is at most 64 KiB, or 128 KiB if it's a rotation, so that any draft fits.
 - A farmer may change her ballot until the meeting closes. Not voting counts as wanting no change. Every meeting announces its counts, however small it is. So a unanimous vote isn't secret, and with two players each can work out the other's ballot.
 - If the fund can't pay for every gauge with a majority, those with the most votes are bought, and then those listed first. A gauge reads from the week in which it's bought.
 - Turns may overlap. Of overlapping releases the largest applies, and of overlapping openings the widest.

@@ -7,6 +7,7 @@ import server/scenarios {
   Reply, TestClient, anonymous, as_user, day, kill, power_loss, start, wait,
 }
 import server/two_worlds
+import ./village { Farm, Setup }
 
 fn with_server(scenario: fn()) { scenarios.run(main, scenario) }
 
@@ -366,6 +367,27 @@ test "drafting and trying are free, and a draft can be proposed as it stands" wi
 
     bo = sign_up("bo")
     expect bo.post(drafts, plan).status() == 404 and bo.post(forecasts, rotation).status() == 404
+  })
+}
+
+// A search found this canal and this order, which need 29 turns and 105 diversions.
+test "a draft can be proposed though JSON writes each byte of its names as six" with scenarios {
+  above = [-1, -1, 1, 1, 3, 3, 0, 5, 7, 8, 7, 0, 11, 11, 13, 13, 15, 15, 17, 17, 19, 8, 5, 19]
+  lengths = [1, 5, 4, 1, 1, 1, 1, 1, 1, 1, 1, 6, 3, 6, 1, 6, 6, 2, 1, 2, 1, 3, 5, 6]
+  slots = [11, 21, 7, 1, 17, 2, 4, 2, 12, 7, 7, 10, 8, 2, 4, 6, 1, 2, 15, 3, 8, 2, 10, 6]
+  order = [15, 22, 19, 1, 16, 2, 17, 3, 0, 12, 8, 13, 4, 18, 10, 11, 21, 23, 5, 20, 7, 14, 9, 6]
+  names = List.filled_by(24, at => "\u{1}".repeat(78) + at.zero_pad(2))
+  farms = List.filled_by(24, at => {
+    Farm { name: names[at], below: names.get(above[at]), hours: lengths[at] }
+  })
+
+  with_server(() => {
+    table = new_table("fay", [], json.encode(Setup { name: "Escapes", farms }))
+    plan = plan_of(order.map(at => (names[at][..], slots[at])))
+    rotation = table.facilitator.post("{table.game}/draft", plan).json_at("rotation")
+    expect rotation.size > 65_536
+    expect table.facilitator.post("{table.game}/forecast", rotation).status() == 200
+    expect table.facilitator.post("{table.week(1)}/proposals", rotation).status() == 201
   })
 }
 

@@ -10,14 +10,21 @@ import ./rotation { Hour, Rotation }
 import ./views { WeekReport }
 import ./village { Weeks }
 
+// Any draft has to fit. One has at most 48 turns and 168 diversions, and JSON may write the name in
+// each as 480 bytes.
+const max_rotation_bytes = 128 << 10
+
 pub fn add_routes(edit router: http.Router<Text>) {
-  router.write("POST /games/:id/weeks/:week/proposals", propose)
+  router.with(http.Options { max_body: max_rotation_bytes }, group => {
+    group.write("POST /games/:id/weeks/:week/proposals", propose)
+    group.read("POST /games/:id/forecast", try_rotation)
+  })
+
   router.write("PUT /games/:id/weeks/:week/ballot", vote)
   router.write("POST /games/:id/weeks/:week/close", close_meeting)
   router.write("POST /games/:id/weeks/:week/run", run)
   router.read("GET /games/:id/weeks/:week", show_report)
   router.read("GET /games/:id/forecast", forecast_choices)
-  router.read("POST /games/:id/forecast", try_rotation)
   router.read("POST /games/:id/draft", draft_rotation)
 }
 
