@@ -1,5 +1,5 @@
 #!/usr/bin/env python3
-"""Plays the largest game that the limits allow on the built server, and kills it on the way."""
+"""Plays the largest games that the limits allow on the built server, and kills it on the way."""
 import json
 import os
 import subprocess
@@ -51,11 +51,11 @@ ROTATION = {
 LEAKING_GATE = {"open": [{"from": 0, "to": 168, "percent": 1}] * 200}
 
 
-def hold_meeting(game, week, facilitator, farmers, pool):
+def hold_meeting(game, week, rotation, facilitator, farmers, pool):
     path = f"{game}/weeks/{week}"
     if week in (1, WEEKS):
         authors = 2 * ([facilitator] + farmers)
-        list(pool.map(lambda who: call(who, "POST", f"{path}/proposals", ROTATION), authors))
+        list(pool.map(lambda who: call(who, "POST", f"{path}/proposals", rotation), authors))
         assert len(call(facilitator, "GET", game)["proposals"]) == 50
         assert len(call(facilitator, "GET", f"{game}/forecast")["proposals"]) == 50
         ballot = {"proposal": 50, "gauges": NAMES if week == 1 else []}
@@ -63,18 +63,51 @@ def hold_meeting(game, week, facilitator, farmers, pool):
     call(facilitator, "POST", f"{path}/close", {})
 
 
+# The dam feeds two farms, and so does the second of each pair, which puts the most forks on the way.
+FORKED_VILLAGE = {**VILLAGE, "farms": [
+    {"name": name, "below": NAMES[at // 2 * 2 - 1] if at > 1 else None, "hours": 6, "seepage": 0}
+    for at, name in enumerate(NAMES)]}
+DIVERTED_ROTATION = {
+    **ROTATION,
+    "diversions": [{"toward": NAMES[at % FARMS], "from": 0, "to": 168} for at in range(200)],
+}
+PLAN = {"liters_per_hour": 60_000,
+        "order": [{"farm": NAMES[at * 7 % FARMS], "hours": 7} for at in range(FARMS)]}
+
+
+def new_game(village, facilitator, farmers):
+    game = "/games/" + call(facilitator, "POST", "/games", village)["id"]
+    invitations = call(facilitator, "GET", f"{game}/invitations")["invitations"]
+    for farmer, invitation in zip(farmers, invitations):
+        call(farmer, "POST", "/seats", {"code": invitation["code"]})
+    return game
+
+
+def play_with_diversions(facilitator, farmers, pool):
+    """Plays the most diversions that a rotation may have, and ends the season on a draft."""
+    game = new_game(FORKED_VILLAGE, facilitator, farmers)
+    for week in range(1, WEEKS + 1):
+        draft = call(facilitator, "POST", f"{game}/draft", PLAN)
+        rotation = draft["rotation"] if week == WEEKS else DIVERTED_ROTATION
+        tried = call(facilitator, "POST", f"{game}/forecast", rotation)
+        assert week < WEEKS or tried == draft["forecast"]
+        hold_meeting(game, week, rotation, facilitator, farmers, pool)
+        report = call(facilitator, "POST", f"{game}/weeks/{week}/run", {"until": 168})
+        assert report["rotation"] == rotation and len(report["findings"]) == FARMS
+        assert not any(it["is_turn_broken"] for it in report["findings"])
+    assert tried["spilled_liters"] == 0 and all(it["liters"] for it in tried["farms"][:4])
+
+
 server = start()
 try:
     with ThreadPoolExecutor(8) as pool:
         facilitator, *farmers = pool.map(sign_up, [f"player{n}" for n in range(FARMS + 1)])
-        game = "/games/" + call(facilitator, "POST", "/games", VILLAGE)["id"]
-        invitations = call(facilitator, "GET", f"{game}/invitations")["invitations"]
-        for farmer, invitation in zip(farmers, invitations):
-            call(farmer, "POST", "/seats", {"code": invitation["code"]})
+        play_with_diversions(facilitator, farmers, pool)
 
+        game = new_game(VILLAGE, facilitator, farmers)
         for week in range(1, WEEKS + 1):
             path = f"{game}/weeks/{week}"
-            hold_meeting(game, week, facilitator, farmers, pool)
+            hold_meeting(game, week, ROTATION, facilitator, farmers, pool)
             if week == WEEKS:
                 list(pool.map(lambda who: call(who, "PUT", f"{path}/gate", LEAKING_GATE), farmers))
             report = call(facilitator, "POST", f"{path}/run", {"until": 168})
