@@ -86,6 +86,11 @@ pub fn Canal.flow(
     gate.arrived <= released_ago(@releases, @layout.reaches[at].travel_hours())
   }
 
+  // Nothing enters a branch that's shut.
+  claim every at, channel in @channels {
+    if @layout.passes_over(at, named) { channel.parcels[0] == 0 }
+  }
+
   // The water that's free to go on in this hour: first at the dam, and then past each gate.
   var waiting: List<Flow> = [release], gates = List<AtGate>()
   @releases.push(release)
@@ -107,6 +112,10 @@ pub fn Canal.flow(
       every hour, parcel in @channels[i].parcels {
         parcel <= released_ago(@releases, @layout.reaches[i].hours_above + hour)
       }
+    }
+
+    invariant every i in 0..at {
+      if @layout.passes_over(i, named) { @channels[i].parcels[0] == 0 }
     }
 
     reach = @layout.reaches[at]

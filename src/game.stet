@@ -248,6 +248,13 @@ fn Game.run_hour(edit self) {
       <= released_ago(@canal.releases, hours_from_dam(@board.village.farms, farm))
   }
 
+  // **No water enters a branch while its fork is diverted toward others.**
+  claim every at, farm in @board.village.farms {
+    if (old @board).rotation.diverts_from(farm, @board.village.farms, (old @board).hour()) {
+      @canal.channels[at].parcels[0] == 0
+    }
+  }
+
   prove every farm in 0..@holdings.size {
     @canal.layout.reaches[farm].travel_hours() == hours_from_dam(@board.village.farms, farm)
   } by {
@@ -257,6 +264,12 @@ fn Game.run_hour(edit self) {
   hour = @board.hour()
   openings = @holdings.map(holding => holding.opening_at(hour))
   named = @board.rotation.named_at(@board.village.farms, hour)
+  prove every at, farm in @board.village.farms {
+    if @board.rotation.diverts_from(farm, @board.village.farms, hour) {
+      @canal.layout.passes_over(at, named)
+    }
+  }
+
   gates = @canal.flow(@board.next_release(), openings, named)
   for farm, edit holding in @holdings { holding.pass_hour(gates[farm].taken) }
 

@@ -69,6 +69,13 @@ pub fn Layout.serves(self, at: Size, farm: Size) -> Bool {
   true
 }
 
+// Another branch of the same fork is named, and this one isn't.
+pub spec fn Layout.passes_over(self, at: Int, named: [Size]) -> Bool {
+  0 <= at < @reaches.size and not named.has(at) and any other, reach in @reaches {
+    named.has(other) and reach.upstream == @reaches[at].upstream
+  }
+}
+
 // Whether the fork at the top of reach `at` sends all its water down other branches. `named` has
 // the reaches that diversions name in this hour, each once.
 pub fn Layout.is_shut(self, at: Size, named: [Size]) -> Bool {
@@ -79,6 +86,7 @@ pub fn Layout.is_shut(self, at: Size, named: [Size]) -> Bool {
 // a fork that's diverted, the named branches share it as if there were no others.
 pub fn Layout.share_of(self, at: Size, waiting: Flow, named: [Size]) -> Flow {
   claim result <= waiting
+  claim if @passes_over(at, named) { result == 0 }
 
   reach = @reaches[at]
   if @is_shut(at, named) { return 0 }

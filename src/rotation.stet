@@ -52,8 +52,22 @@ pub fn Rotation.is_turn_of(self, farm: Str, hour: Hour) -> Bool {
   @turns.any(turn => turn.from <= hour < turn.to and turn.farm == farm)
 }
 
+pub spec fn Rotation.diverts_toward(self, farm: Name, hour: Int) -> Bool {
+  any it in @diversions { it.toward == farm and it.from <= hour < it.to }
+}
+
+// The fork above this farm is diverted in this hour, and only toward other branches.
+pub spec fn Rotation.diverts_from(self, farm: Farm, farms: [Farm], hour: Int) -> Bool {
+  not @diverts_toward(farm.name, hour) and any other in farms {
+    other.below == farm.below and @diverts_toward(other.name, hour)
+  }
+}
+
 // The reaches that diversions name in this hour, each once.
 pub fn Rotation.named_at(self, farms: [Farm], hour: Hour) -> List<Size> {
+  claim every at in result { at < farms.size }
+  claim every at, farm in farms { result.has(at) == @diverts_toward(farm.name, hour) }
+
   var named = List<Size>()
   for at, farm in farms {
     if @diversions.any(it => it.from <= hour < it.to and it.toward == farm.name) { named.push(at) }
@@ -96,8 +110,15 @@ pub fn customary(village: Village) -> Rotation {
   Rotation { releases: [Release { from: 0, to: hours_per_week, liters_per_hour }], turns }
 }
 
+// The turn lies in this many hours from `start`, which go on from 0 after the week's end.
+pub spec fn Turn.is_within(self, start: Int, hours: Int) -> Bool {
+  every hour in @from..@to { (hour - start).floor_mod(hours_per_week) < hours }
+}
+
 // A turn that would run past the end of the week goes on at its start.
 pub fn turns_from(farm: Name, start: Size, hours: Hour) -> List<Turn> {
+  claim every turn in result { turn.farm == farm and turn.is_within(start, hours) }
+
   if hours == hours_per_week { return [Turn { farm, from: 0, to: hours_per_week }] }
   from = start % hours_per_week
   to = from + hours
