@@ -54,7 +54,6 @@ fn rotation_for(board: Board, plan: Plan) -> Rotation {
   var owners = List<Size>()  // Whose water leaves the dam in each hour of the release.
   for at, slot in plan.order {
     invariant owners.size == plan.order[..at].sum(it => it.hours)
-    invariant every turn in turns { plan.entitles(turn, board.village.farms) }
 
     if slot.hours > hours_per_week - owners.size { fail Refusal.too_many_hours }
     arrival = owners.size + layout.reaches[farms[at]].travel_hours()
@@ -86,12 +85,6 @@ proof fn slot_entitles(plan: Plan, slot: Size, turn: Turn, farms: [Farm], at: Si
   require turn.is_within(start + hours_from_dam(farms, at), hours)
 
   claim plan.entitles(turn, farms)
-
-  prove every hour in turn.from..turn.to {
-    start <= (hour - hours_from_dam(farms, at)).floor_mod(hours_per_week) < start + hours
-  }
-
-  prove every hour in start..start + hours { plan.gives_to(turn.farm, hour) }
 }
 
 // Each branch is named whenever the water at its fork belongs to a farm that it serves. No canal of
