@@ -87,7 +87,7 @@ pub fn Board.check_rotation(self, rotation: Rotation) {
   }
 }
 
-// A proposal can't be changed or withdrawn, since somebody may have voted for it.
+// A proposal can't be withdrawn, since somebody may have voted for it.
 pub fn Board.propose(edit self, week: Int, author: Name?, rotation: Rotation) -> Proposal {
   claim identical(self, Board { ..old self, proposals: @proposals })
 
@@ -100,6 +100,21 @@ pub fn Board.propose(edit self, week: Int, author: Name?, rotation: Rotation) ->
   proposal = Proposal { number: @proposals.size + 1, author, rotation }
   @proposals.push(proposal)
   proposal
+}
+
+// Replaces the rotation in one of the author's proposals, and returns the one that it had.
+pub fn Board.correct(
+  edit self,
+  week: Int,
+  author: Name?,
+  number: Int,
+  rotation: Rotation,
+) -> Rotation {
+  @check_time(week, :meeting)
+  at = @proposals.find_where(it => it.number == number) else fail Refusal.unknown_proposal
+  if @proposals[at].author != author { fail Refusal.not_your_proposal }
+  @check_rotation(rotation)
+  replace(edit @proposals[at].rotation, rotation)
 }
 
 pub fn Board.check_ballot(self, week: Int, ballot: Ballot) {

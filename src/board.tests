@@ -45,6 +45,38 @@ test "each author has two proposals a meeting" {
   expect board.propose(1, "Mill", dry_week).number == 3
 }
 
+const mill_first = Rotation { releases: [], turns: [Turn { farm: "Mill", from: 0, to: 1 }] }
+
+test "a correction replaces one proposal's rotation, and isn't a proposal itself" {
+  var board = Board(usual_village())
+  for author in ["Mill", "Fork"] { _ = board.propose(1, author, dry_week) }
+
+  expect board.correct(1, "Mill", 1, mill_first) == dry_week
+  expect board.proposals == [
+    Proposal { number: 1, author: "Mill", rotation: mill_first },
+    Proposal { number: 2, author: "Fork", rotation: dry_week },
+  ]
+  expect board.propose(1, "Mill", dry_week).number == 3
+}
+
+test "a correction is refused for its time, number, author or rotation, in that order" {
+  var board = Board(Setup { name: "Short", weeks: 1 }.village())
+  _ = board.propose(1, "Mill", dry_week)
+  before = copy board
+  stray = Rotation { releases: [], turns: [Turn { farm: "Nowhere", from: 0, to: 1 }] }
+  expect board.correct(2, none, 9, stray) fails Refusal.wrong_week
+  expect board.correct(1, none, each(-1, 0, 2), stray) fails Refusal.unknown_proposal
+  expect board.correct(1, none, 1, stray) fails Refusal.not_your_proposal
+  expect board.correct(1, "Fork", 1, mill_first) fails Refusal.not_your_proposal
+  expect board.correct(1, "Mill", 1, stray) fails Refusal.unknown_farm
+  expect board == before
+
+  board.close_meeting(1, [], 0)
+  expect board.correct(1, "Mill", 1, mill_first) fails Refusal.meeting_is_closed
+  board.run_week()
+  expect board.correct(1, "Mill", 1, mill_first) fails Refusal.season_is_over
+}
+
 test "proposals and ballots name only what exists" {
   var board = Board(usual_village())
   stray = Rotation { releases: [], turns: [Turn { farm: "Nowhere", from: 0, to: 1 }] }

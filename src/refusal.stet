@@ -5,6 +5,7 @@ pub table Refusal    | status: u16 | message: error.Sentence {
   not_found          | 404         | "there's no such game, invitation or report"
   facilitator_only   | 403         | "only the facilitator may do that"
   farmers_only       | 403         | "only a farmer may do that"
+  not_your_proposal  | 403         | "only its author may correct a proposal"
   already_in_game    | 409         | "you're already in this game"
   wrong_week         | 409         | "the game isn't in that week"
   meeting_is_closed  | 409         | "this week's meeting has closed"
