@@ -36,7 +36,9 @@ pub type Game { pub readonly board: Board, canal: Canal, holdings: List<Holding>
   claim every method except [close_meeting] { @board.keeps_decisions_of(old @board) }
 
   // Each of these says what it puts on the board.
-  claim every method except [propose, close_meeting, run, run_hour] { @board == old @board }
+  claim every method except [propose, correct, close_meeting, run, run_hour] {
+    @board == old @board
+  }
 
 pub Game is store.Row, Equal
 
@@ -85,7 +87,7 @@ spec fn Game.records(self, earlier: Game, farm: Size, move: Move) -> Bool {
   now = @holdings.get(farm) else return false
   match move {
     :plant(crop) => now == Holding { ..was, field: now.field } and now.field.crop == crop
-    :vote(_, ballot) => now == Holding { ..was, ballot }
+    :vote(_, ballot) => now == Holding { ..was, ballot, before_correction: none }
     :set_gate(_, openings) => now == Holding { ..was, gate: openings }
     :clear_silt(week, name) => now == Holding { ..was, weeks_worked: now.weeks_worked }
       and now.weeks_worked == was.weeks_worked + [week]
@@ -116,6 +118,7 @@ pub fn Game.play(edit self, farm: Size, move: Move) {
     :vote(week, ballot) => {
       @board.check_ballot(week, ballot)
       @holdings[farm].ballot = ballot
+      @holdings[farm].before_correction = none
     }
     :set_gate(week, openings) => {
       @board.check_time(week, :watering)
@@ -138,8 +141,39 @@ pub fn Game.propose(edit self, week: Int, author: Name?, rotation: Rotation) -> 
   @board.propose(week, author, rotation)
 }
 
+// Those who have voted for the proposal keep their ballots, and a copy of what they voted for.
+pub fn Game.correct(
+  edit self,
+  week: Int,
+  author: Name?,
+  number: Int,
+  rotation: Rotation,
+) -> Proposal {
+  replaced = @board.correct(week, author, number, rotation)
+  for edit holding in @holdings {
+    if holding.ballot?.proposal == number and holding.before_correction is none {
+      holding.before_correction = replaced
+    }
+  }
+
+  Proposal { number, author, rotation }
+}
+
+// Whether a farm voted for a rotation that its proposal no longer has.
+fn Game.is_vote_outdated(self, farm: Size) -> Bool {
+  holding = @holdings[farm]
+  voted_for = holding.before_correction else return false
+  @board.proposals.first_where(it => it.number == holding.ballot?.proposal)?.rotation != voted_for
+}
+
+// An outdated vote is for no proposal, but the ballot's gauges still count.
+fn Game.ballot_to_count(self, farm: Size) -> Ballot? {
+  ballot = try @holdings[farm].ballot
+  if @is_vote_outdated(farm) { Ballot { ..ballot, proposal: none } } else { ballot }
+}
+
 pub spec fn Game.ballots_of(self, voters: [Int]) -> [Ballot] {
-  voters.filter_map(farm => if 0 <= farm < @holdings.size { @holdings[farm].ballot } else { none })
+  voters.filter_map(farm => if 0 <= farm < @holdings.size { @ballot_to_count(farm) } else { none })
 }
 
 // `voters` has the farms that have a player.
@@ -165,7 +199,7 @@ pub fn Game.close_meeting(edit self, week: Int, voters: [Size]) {
     every holding in @holdings { holding.ballot is none }
   }
 
-  @board.close_meeting(week, voters.filter_map(farm => @holdings[farm].ballot), voters.size)
+  @board.close_meeting(week, voters.filter_map(farm => @ballot_to_count(farm)), voters.size)
   for farm, edit holding in @holdings {
     holding.start_week(@board.village.farms[farm].name, @board.rotation)
   }
@@ -303,6 +337,7 @@ pub data Farmstead {
   silt: Silt,  // In the reach that ends at her gate.
   gate: Openings,
   ballot: Ballot?,
+  outdated_vote: Rotation??,  // What she voted for. It's left out unless her vote is outdated.
   weeks_worked: List<Int>,
   harvest: Harvest?,
 }
@@ -323,6 +358,7 @@ pub fn Game.farmstead(self, farm: Size) -> Farmstead {
     silt: @canal.channels[farm].silt,
     gate: holding.gate,
     ballot: holding.ballot,
+    outdated_vote: if @is_vote_outdated(farm) { some(holding.before_correction) } else { none },
     weeks_worked: holding.weeks_worked,
     harvest: if @board.phase is :harvested { holding.harvest(fund_share) } else { none },
   }

@@ -1,5 +1,6 @@
 import ./helpers { usual_village }
 import ./holding { Opening }
+import ./rotation { Release }
 
 const headgate = 0
 const sandy_end = 3
@@ -83,4 +84,72 @@ test "only a voter's latest ballot counts, and only at that meeting" {
   expect game.board.weeks[0].minutes.gauges_bought == ["Mill"]
   expect game.board.weeks[0].minutes.gauge_votes.sum(it => it.votes) == 1
   expect game.farmstead(0).ballot is none
+}
+
+fn releasing(liters_per_hour: Flow) -> Rotation {
+  Rotation { releases: [Release { from: 0, to: 168, liters_per_hour }], turns: [] }
+}
+
+// Headgate is the only voter. She has voted for a gauge, and for Mill's proposal to release 1,250.
+fn after_one_vote() -> Game {
+  var game = Game(usual_village())
+  _ = game.propose(1, "Mill", releasing(1_250))
+  game.play(headgate, :vote(1, Ballot { proposal: 1, gauges: ["Fork"] }))
+  game
+}
+
+test "a correction leaves a ballot as it was cast, and doesn't inherit its vote" {
+  var game = after_one_vote()
+  for _ in 0..each(1, 2) { _ = game.correct(1, "Mill", 1, releasing(12_500)) }
+
+  expect game.farmstead(headgate).ballot == Ballot { proposal: 1, gauges: ["Fork"] }
+  expect game.farmstead(headgate).outdated_vote == some(some(releasing(1_250)))
+
+  game.close_meeting(1, [headgate])
+  minutes = game.board.weeks[0].minutes
+  expect minutes.adopted is none and minutes.proposal_votes[0].votes == 0
+  expect minutes.gauges_bought == ["Fork"]
+  expect game.farmstead(headgate).outdated_vote is none
+}
+
+test "a vote stands if the proposal ends up saying what was voted for" {
+  var game = after_one_vote()
+  for flow in [each(1_250, 12_500), 1_250] { _ = game.correct(1, "Mill", 1, releasing(flow)) }
+
+  expect game.farmstead(headgate).outdated_vote is none
+  game.close_meeting(1, [headgate])
+  expect game.board.rotation == releasing(1_250)
+}
+
+type MeetingStep = vote(farm: u8, proposal: u8) | correct(proposal: u8, flow: u8)
+
+// There are three voters, two proposals and three rotations, so that they often coincide.
+test "a proposal's votes are from those who voted for it as it now stands" (
+  steps: List<MeetingStep>,
+) {
+  var game = Game(usual_village())
+  for _ in 0..2 { _ = game.propose(1, none, releasing(0)) }
+
+  var flows = [0, 0], votes = Map<Int, (Int, Int)>()  // Each farm's proposal, and its flow then.
+  for step in steps {
+    match step {
+      :vote(farm, proposal) => {
+        at = Int(proposal) % 2
+        game.play(Int(farm) % 3, :vote(1, Ballot { proposal: at + 1 }))
+        votes[Int(farm) % 3] = (at, flows[at])
+      }
+      :correct(proposal, flow) => {
+        at = Int(proposal) % 2
+        flows[at] = Int(flow) % 3
+        _ = game.correct(1, none, at + 1, releasing(flows[at]))
+      }
+    }
+  }
+
+  customary = copy game.board.rotation
+  game.close_meeting(1, [0, 1, 2])
+  counts = [0, 1].map(at => votes.count((_, vote) => vote == (at, flows[at])))
+  expect game.board.weeks[0].minutes.proposal_votes.map(it => it.votes) == counts
+  expect game.board.rotation
+    == if counts.find_where(it => it >= 2) is some(at) { releasing(flows[at]) } else { customary }
 }

@@ -17,6 +17,8 @@ const day_wage = 20
 pub data Holding {
   field: Field = Field(),
   ballot: Ballot? = none,  // For the meeting that's open.
+  // What the ballot's proposal said when she voted, if it has been corrected since.
+  before_correction: Rotation? = none,
   gate: Openings = [],
   received_by_hour: List<Flow> = [],  // In the latest week of watering.
   weeks_worked: List<Int> = [],
@@ -25,7 +27,8 @@ pub data Holding {
 // What the farmer chose is as it was.
 pub spec fn Holding.keeps_choices_of(self, earlier: Holding) -> Bool {
   (@field.crop, @ballot, @gate, @weeks_worked)
-    == (earlier.field.crop, earlier.ballot, earlier.gate, earlier.weeks_worked)
+      == (earlier.field.crop, earlier.ballot, earlier.gate, earlier.weeks_worked)
+    and @before_correction == earlier.before_correction
 }
 
 // Until its farmer says otherwise, a gate is open in its turns and at no other time.
@@ -44,6 +47,7 @@ pub fn Holding.start_week(edit self, farm: Str, rotation: Rotation) {
   turns = rotation.turns.filter(turn => turn.farm == farm)
   @gate = turns.map(turn => Opening { from: turn.from, to: turn.to })
   @ballot = none
+  @before_correction = none
   @received_by_hour.clear()
 }
 
