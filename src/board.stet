@@ -141,13 +141,18 @@ pub spec fn Board.keeps_decisions_of(self, earlier: Board) -> Bool {
 }
 
 // Whether what was proposed and decided on the `earlier` board still stands, or else a meeting has
-// closed since.
-pub fn Board.keeps_agenda(self, earlier: Board) -> Bool {
+// closed since. A proposal that `is_own` may have a new rotation.
+pub fn Board.keeps_agenda(self, earlier: Board, is_own: fn(Proposal) -> Bool) -> Bool {
   if @weeks.size > earlier.weeks.size { return true }
   @rotation == earlier.rotation
     and @fund == earlier.fund
-    and @proposals.first_items(earlier.proposals.size) == earlier.proposals
-    and every farm in 0..@village.farms.size { @has_gauge(farm) == earlier.has_gauge(farm) }
+    and (every farm in 0..@village.farms.size { @has_gauge(farm) == earlier.has_gauge(farm) })
+    and every at, was in earlier.proposals {
+      @proposals.get(at) is some(now)
+        and now.number == was.number
+        and now.author == was.author
+        and (now.rotation == was.rotation or is_own(was))
+    }
 }
 
 // **The rotation, the gauges and the fund have changed just as the ballots say.**

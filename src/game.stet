@@ -159,11 +159,20 @@ pub fn Game.correct(
   Proposal { number, author, rotation }
 }
 
-// Whether a farm voted for a rotation that its proposal no longer has.
+// What the proposal on a farm's ballot says now.
+fn Game.named_rotation(self, farm: Size) -> read Rotation? {
+  number = try @holdings[farm].ballot?.proposal
+  (try @board.proposals.first_where(it => it.number == number)).rotation
+}
+
+// What it said when she voted.
+fn Game.voted_for(self, farm: Size) -> read Rotation? {
+  if @holdings[farm].before_correction is some(rotation) { return rotation }
+  @named_rotation(farm)
+}
+
 fn Game.is_vote_outdated(self, farm: Size) -> Bool {
-  holding = @holdings[farm]
-  voted_for = holding.before_correction else return false
-  @board.proposals.first_where(it => it.number == holding.ballot?.proposal)?.rotation != voted_for
+  @holdings[farm].before_correction is some(rotation) and @named_rotation(farm) != rotation
 }
 
 // An outdated vote is for no proposal, but the ballot's gauges still count.
@@ -320,8 +329,9 @@ pub fn Game.keeps_moves(self, earlier: Game, farm: Size) -> Bool {
   now = @holdings.get(farm) else return false
   has_met = @board.weeks.size > earlier.board.weeks.size
   has_run = @canal.releases.size > earlier.canal.releases.size
+  keeps_vote = earlier.voted_for(farm) is none or @voted_for(farm) == earlier.voted_for(farm)
   (now.field.crop == was.field.crop and now.weeks_worked == was.weeks_worked)
-    and (has_met or (now.ballot == was.ballot and now.gate == was.gate))
+    and (has_met or (now.ballot == was.ballot and keeps_vote and now.gate == was.gate))
     and (has_run or now.field == was.field)
 }
 

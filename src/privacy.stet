@@ -19,6 +19,7 @@ pub type Ask =
   | farm
   | play(Move)
   | propose(week: Int, rotation: Rotation)
+  | correct(week: Int, number: Int, rotation: Rotation)
   | try_rotation(Rotation)
   | draft(Plan)
   | take_seat(code: Text)
@@ -45,6 +46,8 @@ fn answer(edit room: Room, member: Str, ask: Ask) -> Answer fails nothing {
       :invitations => return :invitations(room.invitations(member))
       :farm => return :farm(room.farmstead(member))
       :propose(week, rotation) => return :proposed(room.propose(member, week, rotation))
+      :correct(week, number, rotation) =>
+        return :proposed(room.correct(member, week, number, rotation))
       :try_rotation(rotation) => return :forecast(forecast.try_out(room.board(member), rotation))
       :draft(plan) => return :draft(draft.of(room.board(member), plan))
       :play(move) => room.play(member, move)

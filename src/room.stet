@@ -190,6 +190,17 @@ pub fn Room.propose(edit self, member: Str, week: Int, rotation: Rotation) -> Pr
   @game.propose(week, @farm_name(member), rotation)
 }
 
+pub fn Room.correct(
+  edit self,
+  member: Str,
+  week: Int,
+  number: Int,
+  rotation: Rotation,
+) -> Proposal {
+  @check_person(member)
+  @game.correct(week, @farm_name(member), number, rotation)
+}
+
 // `removed` has the players whose accounts have been deleted.
 pub fn Room.close_meeting(edit self, member: Str, week: Int, removed: [Text]) {
   claim member == @facilitator or identical(self, old self)
@@ -225,8 +236,15 @@ pub fn Room.keeps_others_places(self, earlier: Room, member: Str) -> Bool {
     }
 }
 
-pub fn Room.keeps_agenda(self, earlier: Room) -> Bool {
-  @game.board.keeps_agenda(earlier.game.board)
+pub fn Room.keeps_agenda(self, earlier: Room, member: Str) -> Bool {
+  @game.board.keeps_agenda(earlier.game.board, proposal => earlier.is_author(member, proposal))
+}
+
+fn Room.is_author(self, member: Str, proposal: Proposal) -> Bool {
+  if proposal.author is none { return member == @facilitator }
+  any at, farm in @game.board.village.farms {
+    farm.name == proposal.author and @seats[at] is :taken(player) and player == member
+  }
 }
 
 pub fn Room.keeps_others_moves(self, earlier: Room, member: Str) -> Bool {

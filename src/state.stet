@@ -38,15 +38,15 @@ pub State is saved_state.Stored {
     proved require kept_own_games
 
     // Only its people change a game, and only its facilitator deletes it or moves it on. Nobody
-    // changes another's place or move, overrules the meeting or turns the clock back, even by
-    // saving an old copy or a new game. These share one rule because each `all_changes` copies the
-    // game.
+    // changes another's place, move or proposal, overrules the meeting or turns the clock back,
+    // even by saving an old copy or a new game. These share one rule because each `all_changes`
+    // copies the game.
     own_part = rooms.all_changes(before.rooms, (_, old_room, new_room) => {
       was = old_room else return new_room?.has_person(tx.user_id) == true
       now = new_room else return was.facilitator == tx.user_id
       (was.has_person(tx.user_id) or now.has_person(tx.user_id))
         and now.keeps_others_places(was, tx.user_id)
-        and now.keeps_agenda(was)
+        and now.keeps_agenda(was, tx.user_id)
         and now.keeps_others_moves(was, tx.user_id)
         and now.keeps_time(was, tx.user_id)
     })

@@ -4,7 +4,7 @@ import ./game { Move }
 import ./helpers { usual_village }
 import ./meeting { Ballot }
 import ./refusal { Refusal }
-import ./rotation { Rotation }
+import ./rotation { Rotation, Turn }
 import ./village { Village }
 
 fn new_room(facilitator: Str, fund: Int = 120) -> Room {
@@ -123,6 +123,53 @@ test "a proposal isn't lost while its meeting is open" {
   after.rooms.put("g", new_room("fay"))
   saved_state.run_rules(current, after, edit tx)
   expect tx.broken_rule is not none
+}
+
+const dry_week = Rotation { releases: [], turns: [] }
+const mill_first = Rotation { releases: [], turns: [Turn { farm: "Mill", from: 0, to: 1 }] }
+
+// Fay runs the game "g", which Ann and Bo play, and `author` has proposed a dry week.
+fn with_proposal(author: Str) -> State {
+  var state = State {}
+  state.rooms.insert("g", new_room("fay"))
+  seat(edit state, "g", "ann", "fay 0")
+  seat(edit state, "g", "bo", "fay 1")
+  change_game(edit state, room => { _ = room.propose(author, 1, dry_week) })
+  state
+}
+
+fn may_save(user_id: Str, before: State, room: Room) -> Bool {
+  var after = copy before, tx = saved_state.fake_tx(user_id, Moment.epoch())
+  after.rooms.put("g", room)
+  saved_state.run_rules(before, after, edit tx)
+  tx.broken_rule is none
+}
+
+fn game_in(state: State) -> Room { state.rooms.get("g") else panic("no game") }
+
+test "nobody but its author changes a proposal" {
+  (author, user_id) = (each("fay", "ann"), each("fay", "ann", "bo", "cy"))
+  before = with_proposal(author)
+  var room = game_in(before)
+  if user_id == "cy" { room.take_seat("cy", "fay 2") }  // She had no farm, as Fay has none.
+  _ = room.correct(author, 1, 1, mill_first)
+  expect may_save(user_id, before, room) == (user_id == author)
+}
+
+test "an author can't put her proposal in another's name" {
+  expect not may_save("ann", with_proposal("ann"), game_in(with_proposal(each("fay", "bo"))))
+}
+
+test "a correction can't turn another farmer's vote to the new rotation" {
+  vote = Move.vote(1, Ballot { proposal: 1 })
+  var before = with_proposal("ann")
+  change_game(edit before, room => room.play("bo", vote))
+  var room = game_in(before)
+  _ = room.correct("ann", 1, 1, mill_first)
+  expect may_save("ann", before, room)
+
+  room.play("bo", vote)
+  expect not may_save("ann", before, room)
 }
 
 test "a member runs at most 50 games" {
