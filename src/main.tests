@@ -343,8 +343,7 @@ test "drafting and trying are free, and a draft can be proposed as it stands" wi
     table = new_table("fay", ["ann"])
     (ann, drafts, forecasts) = (table.farmers[0], "{table.game}/draft", "{table.game}/forecast")
     before = ann.get(table.game).body
-    names: [Str] = ["Headgate", "Fork", "Mill", "Sandy End", "Acacia", "Last Ditch"]
-    plan = plan_of(names.map(name => (name, 28)))
+    plan = plan_of(usual_farms.map(name => (name, 28)))
     draft = ann.post(drafts, plan)
     expect draft.status() == 200 and draft.int_at("forecast.delivered_liters") == 1_720_694
 
@@ -388,6 +387,7 @@ test "a draft can be proposed though JSON writes each byte of its names as six" 
     expect rotation.size > 65_536
     expect table.facilitator.post("{table.game}/forecast", rotation).status() == 200
     expect table.facilitator.post("{table.week(1)}/proposals", rotation).status() == 201
+    expect table.correct(table.facilitator, 1, rotation).status() == 200
   })
 }
 
@@ -416,6 +416,172 @@ test "a draft is refused for a bad order or flow, in any phase" with scenarios {
     for (flow, status) in [(-1, 400), (0, 200), (1_000_000, 200), (1_000_001, 400)] {
       expect fay.post(path, plan_of([("Mill", 100), ("Acacia", 68)], flow)).status() == status
     }
+  })
+}
+
+fn Table.correct(self, person: TestClient, number: Int, rotation: Str, week: Int = 1) -> Reply {
+  person.put("{@week(week)}/proposals/{number}", rotation)
+}
+
+const usual_farms: [Str] = ["Headgate", "Fork", "Mill", "Sandy End", "Acacia", "Last Ditch"]
+
+fn Table.draft_at(self, liters_per_hour: Int) -> Text {
+  plan = plan_of(usual_farms.map(name => (name, 28)), liters_per_hour)
+  @facilitator.post("{@game}/draft", plan).json_at("rotation")
+}
+
+// The farmers are at Headgate, Mill and Last Ditch. Mill has proposed the draft at 1,250, and then
+// the facilitator has proposed the one at 12,000.
+fn after_a_slip() -> Table {
+  table = Table { ..new_table("fay", []), farmers: ["ann", "bo", "cy"].map(name => sign_up(name)) }
+  invitations = table.facilitator.get("{table.game}/invitations")
+  for at, farm in [0, 2, 5] {
+    code = invitations.text_at("invitations.{farm}.code")
+    expect table.farmers[at].post("/seats", acceptance(code)).status() == 201
+  }
+
+  for (author, flow) in [(table.farmers[1], 1_250), (table.facilitator, 12_000)] {
+    expect author.post("{table.week(1)}/proposals", table.draft_at(flow)).status() == 201
+  }
+
+  table
+}
+
+fn totals_of(forecasts: Reply, proposal: Int) -> (Int, Int) {
+  at = "proposals.{proposal - 1}"
+  (forecasts.int_at("{at}.released_liters"), forecasts.int_at("{at}.delivered_liters"))
+}
+
+test "a correction shows at once, outlasts a kill, and is adopted as corrected" with scenarios {
+  with_server(() => {
+    table = after_a_slip()
+    (headgate, mill, last_ditch) = (table.farmers[0], table.farmers[1], table.farmers[2])
+    (forecasts, meant) = ("{table.game}/forecast", table.draft_at(12_500))
+    second = headgate.get(table.game).json_at("proposals.1")
+    expect totals_of(headgate.get(forecasts), 1) == (210_000, 99_729)
+
+    corrected = table.correct(mill, 1, meant)
+    expect corrected.status() == 200 and corrected.int_at("number") == 1
+    expect corrected.text_at("author") == "Mill" and corrected.json_at("rotation") == meant
+    expect headgate.get(table.game).json_at("proposals") == "[{corrected.body},{second}]"
+    expect totals_of(headgate.get(forecasts), 1) == (2_100_000, 1_720_694)
+    expect totals_of(headgate.get(forecasts), 2) == (2_016_000, 1_648_512)
+
+    kill()
+    start([])
+    expect headgate.get(table.game).json_at("proposals.0.rotation") == meant
+
+    for voter in [mill, last_ditch] {
+      expect voter.put("{table.week(1)}/ballot", `{"proposal":1}`).status() == 204
+    }
+
+    closed = table.close_meeting(1)
+    expect closed.int_at("meeting.adopted") == 1 and closed.json_at("rotation") == meant
+    expect closed.int_at("meeting.proposal_votes.0.votes") == 2
+    expect table.run(1).int_at("released_liters") == 2_100_000
+  })
+}
+
+test "a correction isn't one of an author's two proposals" with scenarios {
+  with_server(() => {
+    table = after_a_slip()
+    (mill, proposals) = (table.farmers[1], "{table.week(1)}/proposals")
+    for flow in [125, 125_000, 12_500] {
+      expect table.correct(mill, 1, table.draft_at(flow)).status() == 200
+    }
+
+    expect mill.post(proposals, all_to_the_mill).int_at("number") == 3
+    for number in [1, 3] {
+      expect table.correct(mill, number, table.draft_at(11_000)).status() == 200
+    }
+
+    refused = mill.post(proposals, all_to_the_mill)
+    expect refused.status() == 409 and refused.text_at("error") == "too_many_proposals"
+  })
+}
+
+fn refusal(reply: Reply) -> Text { "{reply.status()} {reply.text_at("error")}" }
+
+test "only its author corrects a proposal, and only with a good rotation" with scenarios {
+  with_server(() => {
+    table = after_a_slip()
+    (fay, headgate, mill) = (table.facilitator, table.farmers[0], table.farmers[1])
+    (before, meant) = (headgate.get(table.game).body, table.draft_at(12_500))
+    for (person, number) in [(headgate, 1), (fay, 1), (mill, 2)] {
+      expect refusal(table.correct(person, number, meant)) == "403 not_your_proposal"
+    }
+
+    outsider = sign_up("di")
+    for number in [1, 2, 9] {
+      expect table.correct(outsider, number, meant).status() == 404
+    }
+
+    for number in [9, 3, 0, -1] {
+      expect refusal(table.correct(mill, number, meant)) == "400 unknown_proposal"
+    }
+
+    expect refusal(table.correct(mill, 1, diverting("Sandy End"))) == "400 not_a_branch"
+    expect refusal(table.correct(mill, 1, all_to_the_mill.replace("Mill", "Nowhere")))
+      == "400 unknown_farm"
+    expect table.correct(mill, 1, diverting("Mill", copies: 201)).status() == 400
+    expect table.correct(mill, 1, meant + " ".repeat(128 << 10)).status() == 413
+    expect headgate.get(table.game).body == before
+
+    // Once she has left, she's an outsider too, and her proposal stays as it is.
+    expect mill.delete("{table.game}/seat").status() == 204
+    for number in [1, 2] { expect table.correct(mill, number, meant).status() == 404 }
+
+    expect table.correct(fay, 2, meant).status() == 200
+    expect headgate.get(table.game).json_at("proposals.0.rotation") == table.draft_at(1_250)
+  })
+}
+
+test "a correction has to come while its meeting is open" with scenarios {
+  with_server(() => {
+    table = after_a_slip()
+    (mill, meant) = (table.farmers[1], table.draft_at(12_500))
+    expect refusal(table.correct(mill, 1, meant, week: 2)) == "409 wrong_week"
+    expect table.close_meeting(1).status() == 200
+    expect refusal(table.correct(mill, 1, meant)) == "409 meeting_is_closed"
+    expect table.run(1).status() == 200
+    expect refusal(table.correct(mill, 1, meant, week: 2)) == "400 unknown_proposal"
+
+    for week in 2..=8 {
+      expect table.close_meeting(week).status() == 200 and table.run(week).status() == 200
+    }
+
+    expect refusal(table.correct(mill, 1, meant, week: 8)) == "409 season_is_over"
+  })
+}
+
+test "votes from before a correction count only if they're cast again" with scenarios {
+  votes_again = each(false, true)
+  with_server(() => {
+    table = after_a_slip()
+    (headgate, mill, last_ditch) = (table.farmers[0], table.farmers[1], table.farmers[2])
+    (farm, ballot) = ("{table.game}/farm", `{"proposal":1,"gauges":["Fork"]}`)
+    for voter in [headgate, last_ditch] {
+      expect voter.put("{table.week(1)}/ballot", ballot).status() == 204
+    }
+
+    as_cast = headgate.get(farm)
+    expect not as_cast.contains("outdated_vote")
+    expect table.correct(mill, 1, all_to_the_mill).status() == 200
+    cut_power()
+    expect headgate.get(farm).json_at("ballot") == ballot
+    expect headgate.get(farm).json_at("outdated_vote") == table.draft_at(1_250)
+
+    expect mill.put("{table.week(1)}/ballot", `{"proposal":1}`).status() == 204
+    if votes_again {
+      expect headgate.put("{table.week(1)}/ballot", ballot).status() == 204
+      expect headgate.get(farm).body == as_cast.body
+    }
+
+    closed = table.close_meeting(1)
+    expect closed.int_at("meeting.proposal_votes.0.votes") == if votes_again { 2 } else { 1 }
+    expect closed.int_at("rotation.releases.0.liters_per_hour")
+      == if votes_again { 20_000 } else { 12_500 }
+    expect closed.json_at("meeting.gauges_bought") == `["Fork"]`
   })
 }
 
@@ -589,6 +755,15 @@ fn Table.try_plans(self, person: TestClient) {
   expect person.post("{@game}/draft", plan_of([("Mill", 10)])).status() == 200
 }
 
+// `two_worlds` would try every value that it has seen in each of this path's three places, which is
+// more than a test can hold. So the scenes send their own corrections.
+const correction_route: Str = "PUT /games/:id/weeks/:week/proposals/:number"
+
+fn Table.try_correcting(self, person: TestClient, week: Int = 1) {
+  _ = person.post("{@week(week)}/proposals", all_to_the_mill)
+  for number in 1..=3 { _ = @correct(person, number, diverting("Mill"), week) }
+}
+
 // The next tests run in two worlds, with the secret in only one. Then the outsiders try every
 // route, and the test fails if they're sent anything different.
 test "nobody can tell what Ann has planted or how she has voted" with scenarios {
@@ -609,30 +784,36 @@ test "nobody can tell what Ann has planted or how she has voted" with scenarios 
         () => ann.put("{table.week(1)}/ballot", `{"gauges":["Mill"]}`),
       )
       table.try_plans(table.farmers[1])
+      for person in outsiders { table.try_correcting(person) }
     },
-    except: ["POST /games/:id/weeks/:week/close"],  // That announces the counts.
+    except: ["POST /games/:id/weeks/:week/close", correction_route],  // Closing shows the counts.
   )
 }
 
 test "a broken turn below the last gauge is hidden from the meeting" with scenarios {
   set_time_limit(5m)
-  two_worlds.run(with_server, worlds => {
-    table = new_table("fay", ["ann", "bo"])
-    for farmer in table.farmers {
-      expect farmer.put("{table.week(1)}/ballot", `{"gauges":["Fork"]}`).status() == 204
-    }
+  two_worlds.run(
+    with_server,
+    worlds => {
+      table = new_table("fay", ["ann", "bo"])
+      for farmer in table.farmers {
+        expect farmer.put("{table.week(1)}/ballot", `{"gauges":["Fork"]}`).status() == 204
+      }
 
-    expect table.close_meeting(1).status() == 200
-    (ann, bo) = (table.farmers[0], table.farmers[1])
-    _ = worlds.secretly(
-      owner: bo,
-      outsiders: [table.facilitator, ann],
-      () => bo.put("{table.week(1)}/gate", always_open),
-    )
-    expect table.run(1, 160).status() == 200
-    table.try_plans(ann)
-    worlds.also_get([table.week(1)])
-  })
+      expect table.close_meeting(1).status() == 200
+      (ann, bo) = (table.farmers[0], table.farmers[1])
+      _ = worlds.secretly(
+        owner: bo,
+        outsiders: [table.facilitator, ann],
+        () => bo.put("{table.week(1)}/gate", always_open),
+      )
+      expect table.run(1, 160).status() == 200
+      table.try_plans(ann)
+      for person in [table.facilitator, ann] { table.try_correcting(person) }
+      worlds.also_get([table.week(1)])
+    },
+    except: [correction_route],
+  )
 }
 
 // A season of two weeks whose first meeting has bought one gauge. Ann farms at Headgate, Bo at Fork
@@ -669,7 +850,7 @@ fn Table.look_and_try(self, farmer: TestClient, week: Int) {
     for path in ["/games", @game, @week(1)] { _ = person.get(path) }
 
     _ = person.put("{@game}/crop", `{"crop":"millet"}`)
-    _ = person.post("{@week(week)}/proposals", all_to_the_mill)
+    @try_correcting(person, week)
     _ = person.put("{@week(week)}/ballot", `{"gauges":["Acacia"]}`)
     _ = person.post("{@week(week)}/clearing", `{"reach":"Sandy End"}`)
     _ = person.put("{@week(week)}/gate", same_plan)
@@ -682,6 +863,7 @@ fn Table.look_and_try(self, farmer: TestClient, week: Int) {
 const watched_routes: [Str] = [
   "PUT /games/:id/crop",
   "POST /games/:id/weeks/:week/proposals",
+  correction_route,
   "PUT /games/:id/weeks/:week/ballot",
   "POST /games/:id/weeks/:week/close",
   "PUT /games/:id/weeks/:week/gate",
@@ -803,6 +985,7 @@ fn set_up_customer(name: Str) -> Customer {
   rotation = `{"releases":[{"from":0,"to":9,"liters_per_hour":900}],`
     + `"turns":[{"farm":"b","from":4,"to":9}],"diversions":[{"toward":"b","from":1,"to":6}]}`
   expect farmer.post("{table.week(1)}/proposals", rotation).status() == 201
+  expect table.correct(farmer, 1, rotation.replace("900", "800")).status() == 200
   expect farmer.post("{table.game}/forecast", rotation).status() == 200
   expect farmer.post("{table.game}/draft", plan_of([("b", 9)])).status() == 200
   ballot = `{"proposal":1,"gauges":["NAME"]}`.replace("NAME", name)

@@ -17,6 +17,7 @@ const max_rotation_bytes = 128 << 10
 pub fn add_routes(edit router: http.Router<Text>) {
   router.with(http.Options { max_body: max_rotation_bytes }, group => {
     group.write("POST /games/:id/weeks/:week/proposals", propose)
+    group.write("PUT /games/:id/weeks/:week/proposals/:number", correct)
     group.read("POST /games/:id/forecast", try_rotation)
   })
 
@@ -40,6 +41,22 @@ fn propose(
     caller,
     id,
     (room, tx) => Created(room.propose(tx.user_id, week, rotation)).respond(),
+  )
+}
+
+fn correct(
+  caller: SignedIn<Text>,
+  request: Request,
+  id: Str,
+  week: Weeks,
+  number: Int,
+  rotation: Rotation,
+) -> Response {
+  rooms.change(
+    request,
+    caller,
+    id,
+    (room, tx) => http.json_of(200, room.correct(tx.user_id, week, number, rotation)),
   )
 }
 
