@@ -658,6 +658,50 @@ test "whatever fails, a ballot that races the count is counted or refused" with 
   })
 }
 
+test "whatever fails, a correction that races the count takes no earlier vote" with scenarios {
+  with_server(() => {
+    table = new_table("fay", ["ann", "bo"])
+    (ann, bo) = (table.farmers[0], table.farmers[1])
+    expect bo.post("{table.week(1)}/proposals", diverting("Mill")).status() == 201
+    for voter in [ann, bo] {
+      expect voter.put("{table.week(1)}/ballot", `{"proposal":1}`).status() == 204
+    }
+
+    (corrected, closed) = simulate(
+      () => tasks.all(() => table.correct(bo, 1, diverting("Acacia")), () => table.close_meeting(1))
+    )
+
+    cut_power()
+    expect_kept(closed, table.close_meeting(1).status() == 409)
+
+    report = ann.get(table.week(1))
+    votes = report.int_at("meeting.proposal_votes.0.votes")
+    expect_kept(corrected, votes == 0)
+    expect votes is 0 | 2
+    expect report.json_at("rotation.diversions")
+      == if votes == 0 { "[]" } else { `[{"toward":"Mill","from":0,"to":1}]` }
+  })
+}
+
+test "a vote that races a correction is counted, or shown to be outdated" with scenarios {
+  with_server(() => {
+    table = new_table("fay", ["ann"])
+    (fay, ann) = (table.facilitator, table.farmers[0])
+    expect fay.post("{table.week(1)}/proposals", diverting("Mill")).status() == 201
+    (voted, corrected) = simulate(only: [], () => {
+      tasks.all(
+        () => ann.put("{table.week(1)}/ballot", `{"proposal":1}`),
+        () => table.correct(fay, 1, diverting("Acacia")),
+      )
+    })
+
+    expect voted.status() == 204 and corrected.status() == 200
+    is_outdated = ann.get("{table.game}/farm").contains("outdated_vote")
+    expect table.close_meeting(1).json_at("rotation.diversions")
+      == if is_outdated { "[]" } else { `[{"toward":"Acacia","from":0,"to":1}]` }
+  })
+}
+
 test "whatever fails, a gate's plan that was accepted sets the hours that follow" with scenarios {
   with_server(() => {
     table = new_table("fay", ["ann"])
@@ -719,6 +763,8 @@ fn transcript(after_each_move: fn()) -> List<Text> {
     ann.new_request("PUT", "{table.game}/crop", `{"crop":"onions"}`),
     bo.new_request("POST", "{table.week(1)}/proposals", all_to_the_mill),
     ann.new_request("PUT", "{table.week(1)}/ballot", `{"proposal":1,"gauges":["Mill"]}`),
+    bo.new_request("PUT", "{table.week(1)}/proposals/1", diverting("Mill")),
+    bo.new_request("PUT", "{table.week(1)}/proposals/1", all_to_the_mill),
     bo.new_request("PUT", "{table.week(1)}/ballot", `{"proposal":1,"gauges":["Mill"]}`),
     fay.new_request("POST", "{table.week(1)}/close", ""),
     fay.new_request("POST", "{table.week(1)}/run", `{"until":7}`),
@@ -963,6 +1009,22 @@ test "the count doesn't show who cast a ballot" with scenarios {
     expect ann.get("{table.game}/farm").status() == 200
     expect table.close_meeting(1).int_at("meeting.proposal_votes.0.votes") == 1
     table.watch_until_harvest(cy)
+  })
+}
+
+test "correcting a proposal doesn't show whether anyone has voted for it" with scenarios {
+  set_time_limit(5m)
+  season_in_two_worlds(worlds => {
+    table = new_table("fay", ["ann", "bo"])
+    (ann, bo) = (table.farmers[0], table.farmers[1])
+    expect bo.post("{table.week(1)}/proposals", all_to_the_mill).status() == 201
+    _ = worlds.secretly(
+      owner: ann,
+      outsiders: [table.facilitator, bo],
+      () => ann.put("{table.week(1)}/ballot", `{"proposal":1}`),
+    )
+    expect table.correct(bo, 1, diverting("Mill")).status() == 200
+    table.try_plans(bo)
   })
 }
 

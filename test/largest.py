@@ -55,12 +55,19 @@ def hold_meeting(game, week, rotation, facilitator, farmers, pool):
     path = f"{game}/weeks/{week}"
     if week in (1, WEEKS):
         authors = 2 * ([facilitator] + farmers)
-        list(pool.map(lambda who: call(who, "POST", f"{path}/proposals", rotation), authors))
+        made = list(pool.map(lambda who: call(who, "POST", f"{path}/proposals", rotation), authors))
         assert len(call(facilitator, "GET", game)["proposals"]) == 50
         assert len(call(facilitator, "GET", f"{game}/forecast")["proposals"]) == 50
         ballot = {"proposal": 50, "gauges": NAMES if week == 1 else []}
         list(pool.map(lambda who: call(who, "PUT", f"{path}/ballot", ballot), farmers))
-    call(facilitator, "POST", f"{path}/close", {})
+
+        # Every ballot now has to keep what it was for, and counts again once that's put back.
+        author = next(who for who, it in zip(authors, made) if it["number"] == 50)
+        call(author, "PUT", f"{path}/proposals/50", {**rotation, "turns": rotation["turns"][1:]})
+        voted_for = call(farmers[0], "GET", f"{game}/farm")["outdated_vote"]
+        assert call(author, "PUT", f"{path}/proposals/50", rotation)["rotation"] == voted_for
+    meeting = call(facilitator, "POST", f"{path}/close", {})["meeting"]
+    assert meeting.get("adopted") == (50 if week in (1, WEEKS) else None)
 
 
 # The dam feeds two farms, and so does the second of each pair, which puts the most forks on the way.
