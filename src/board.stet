@@ -102,6 +102,21 @@ pub fn Board.propose(edit self, week: Int, author: Name?, rotation: Rotation) ->
   proposal
 }
 
+// Returns the proposal's place in the list.
+pub fn Board.check_correction(
+  self,
+  week: Int,
+  author: Name?,
+  number: Int,
+  rotation: Rotation,
+) -> Size {
+  @check_time(week, :meeting)
+  at = @proposals.find_where(it => it.number == number) else fail Refusal.unknown_proposal
+  if @proposals[at].author != author { fail Refusal.not_your_proposal }
+  @check_rotation(rotation)
+  at
+}
+
 // Replaces the rotation in one of the author's proposals, and returns the one that it had.
 pub fn Board.correct(
   edit self,
@@ -110,10 +125,30 @@ pub fn Board.correct(
   number: Int,
   rotation: Rotation,
 ) -> Rotation {
-  @check_time(week, :meeting)
-  at = @proposals.find_where(it => it.number == number) else fail Refusal.unknown_proposal
-  if @proposals[at].author != author { fail Refusal.not_your_proposal }
-  @check_rotation(rotation)
+  spec named = (old @proposals).first_where(it => it.number == number)
+  claim succeeds
+    == (old @phase is :meeting
+      and week == old @weeks.size + 1
+      and named is some(proposal)
+      and proposal.author == author
+      and (old self).check_rotation(rotation) succeeds)
+  claim if fails { identical(self, old self) }
+  claim if succeeds {
+    named?.rotation == result
+      and @proposals.first_where(it => it.number == number) == Proposal { number, author, rotation }
+  }
+
+  // **Nothing else changes, and nobody gains a proposal.**
+  claim identical(self, Board { ..old self, proposals: @proposals })
+  claim @proposals.size == old @proposals.size
+  claim every at, was in old @proposals {
+    @proposals[at] == was
+      or (was.number == number
+        and was.author == author
+        and @proposals[at] == Proposal { ..was, rotation })
+  }
+
+  at = @check_correction(week, author, number, rotation)
   replace(edit @proposals[at].rotation, rotation)
 }
 

@@ -6,7 +6,7 @@ import ./canal { Canal, released_ago, released_before }
 import ./field { Crop, Field, liters_per_mm }
 import ./holding { Harvest, Holding, Openings }
 import ./layout { Flow, Layout, Silt }
-import ./meeting { Ballot, Proposal }
+import ./meeting { Ballot, Proposal, votes_for_proposal }
 import ./refusal { Refusal }
 import ./rotation { Hour, Rotation }
 import ./village { hours_from_dam, Name, Village }
@@ -110,6 +110,11 @@ pub fn Game.play(edit self, farm: Size, move: Move) {
   claim succeeds == (old self).allows(farm, move)
   claim if succeeds { @records(old self, farm, move) } else { identical(self, old self) }
 
+  // A vote is for what its proposal says when it's cast.
+  claim if succeeds and move is :vote(_, ballot) {
+    @voted_for(farm) == @board.proposals.first_where(it => it.number == ballot.proposal)?.rotation
+  }
+
   match move {
     :plant(crop) => {
       if not @canal.releases.is_empty() { fail Refusal.crop_is_sown }
@@ -149,12 +154,31 @@ pub fn Game.correct(
   number: Int,
   rotation: Rotation,
 ) -> Proposal {
-  replaced = @board.correct(week, author, number, rotation)
-  for edit holding in @holdings {
-    if holding.ballot?.proposal == number and holding.before_correction is none {
-      holding.before_correction = replaced
-    }
+  claim before Board.correct(_, in_week, named, which, proposed) {
+    in_week == week and named == author and which == number and proposed == rotation
   }
+
+  // The board alone decides on it, so a refusal tells the author nothing about the ballots.
+  spec board = old @board
+  claim succeeds == (board.check_correction(week, author, number, rotation) succeeds)
+  claim if fails Refusal(why) {
+    board.check_correction(week, author, number, rotation) fails why
+  }
+
+  claim if fails { identical(self, old self) }
+  claim if succeeds {
+    result == Proposal { number, author, rotation } and @board.proposals.has(result)
+  }
+
+  // **A correction changes nobody's ballot, nor which rotation she voted for.**
+  claim @canal == old @canal
+  claim every farm, was in old @holdings {
+    @holdings[farm] == Holding { ..was, before_correction: @holdings[farm].before_correction }
+      and @voted_for(farm) == (old self).voted_for(farm)
+  }
+
+  replaced = @board.correct(week, author, number, rotation)
+  for edit holding in @holdings { holding.note_correction(number, replaced) }
 
   Proposal { number, author, rotation }
 }
@@ -176,13 +200,28 @@ fn Game.is_vote_outdated(self, farm: Size) -> Bool {
 }
 
 // An outdated vote is for no proposal, but the ballot's gauges still count.
-fn Game.ballot_to_count(self, farm: Size) -> Ballot? {
+fn Game.ballots_to_count(self, voters: [Size]) -> List<Ballot> {
+  claim result == @ballots_of(voters)
+
+  voters.filter_map(farm => {
+    ballot = try @holdings[farm].ballot
+    if @is_vote_outdated(farm) { Ballot { ..ballot, proposal: none } } else { ballot }
+  })
+}
+
+// A ballot counts for its proposal just when that says what was voted for.
+spec fn Game.ballot_of(self, farm: Int) -> Ballot? {
+  if not 0 <= farm < @holdings.size { return none }
   ballot = try @holdings[farm].ballot
-  if @is_vote_outdated(farm) { Ballot { ..ballot, proposal: none } } else { ballot }
+  if @voted_for(farm) == @named_rotation(farm) { ballot } else { Ballot { gauges: ballot.gauges } }
 }
 
 pub spec fn Game.ballots_of(self, voters: [Int]) -> [Ballot] {
-  voters.filter_map(farm => if 0 <= farm < @holdings.size { @ballot_to_count(farm) } else { none })
+  voters.filter_map(farm => @ballot_of(farm))
+}
+
+spec fn Game.backers(self, voters: [Int], rotation: Rotation) -> Int {
+  voters.count(farm => 0 <= farm < @holdings.size and @voted_for(farm) == rotation)
 }
 
 // `voters` has the farms that have a player.
@@ -205,12 +244,38 @@ pub fn Game.close_meeting(edit self, week: Int, voters: [Size]) {
 
   // No ballot is left to be counted again next week.
   claim if succeeds {
-    every holding in @holdings { holding.ballot is none }
+    every holding in @holdings { holding.ballot is none and holding.before_correction is none }
   }
 
-  @board.close_meeting(week, voters.filter_map(farm => @ballot_to_count(farm)), voters.size)
+  @board.close_meeting(week, @ballots_to_count(voters), voters.size)
   for farm, edit holding in @holdings {
     holding.start_week(@board.village.farms[farm].name, @board.rotation)
+  }
+}
+
+// **No rotation comes in unless most of the players voted for that very rotation,** however its
+// proposal was corrected. Closing a meeting claims what this requires.
+pub proof fn no_rotation_is_swapped_in(game: Game, voters: [Int], after: Board) {
+  require after.obeys_vote(game.board, game.ballots_of(voters), voters.size)
+
+  claim after.rotation == game.board.rotation
+    or 2 * game.backers(voters, after.rotation) > voters.size
+
+  ballots = game.ballots_of(voters)
+  carried = game.board.proposals.first_where(
+    it => 2 * votes_for_proposal(ballots, it.number) > voters.size
+  ) else return
+  votes_are_from_backers(game, voters, carried)
+}
+
+proof fn votes_are_from_backers(game: Game, voters: [Int], proposal: Proposal) {
+  require game.board.proposals.first_where(it => it.number == proposal.number) == proposal
+  claim votes_for_proposal(game.ballots_of(voters), proposal.number)
+    == voters.count(farm => game.ballot_of(farm)?.proposal == proposal.number)
+    <= game.backers(voters, proposal.rotation)
+
+  if voters.size > 0 {
+    votes_are_from_backers(game, voters[..voters.size - 1], proposal)
   }
 }
 

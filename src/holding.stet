@@ -33,7 +33,8 @@ pub spec fn Holding.keeps_choices_of(self, earlier: Holding) -> Bool {
 
 // Until its farmer says otherwise, a gate is open in its turns and at no other time.
 pub fn Holding.start_week(edit self, farm: Str, rotation: Rotation) {
-  claim @field == old @field
+  claim @field == old @field and @weeks_worked == old @weeks_worked
+  claim @ballot is none and @before_correction is none
   claim every turn in rotation.turns {
     if turn.farm == farm {
       @gate.has(Opening { from: turn.from, to: turn.to, percent: 100 })
@@ -49,6 +50,11 @@ pub fn Holding.start_week(edit self, farm: Str, rotation: Rotation) {
   @ballot = none
   @before_correction = none
   @received_by_hour.clear()
+}
+
+// Only the first correction since she voted replaces the rotation that she voted for.
+pub fn Holding.note_correction(edit self, proposal: Int, replaced: Rotation) {
+  if @ballot?.proposal == proposal and @before_correction is none { @before_correction = replaced }
 }
 
 // Where openings overlap, the widest applies.
