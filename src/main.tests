@@ -430,9 +430,8 @@ fn Table.draft_at(self, liters_per_hour: Int) -> Text {
   @facilitator.post("{@game}/draft", plan).json_at("rotation")
 }
 
-// The farmers are at Headgate, Mill and Last Ditch. Mill has proposed the draft at 1,250, and then
-// the facilitator has proposed the one at 12,000.
-fn after_a_slip() -> Table {
+// The farmers are at Headgate, Mill and Last Ditch.
+fn table_of_three() -> Table {
   table = Table { ..new_table("fay", []), farmers: ["ann", "bo", "cy"].map(name => sign_up(name)) }
   invitations = table.facilitator.get("{table.game}/invitations")
   for at, farm in [0, 2, 5] {
@@ -440,6 +439,12 @@ fn after_a_slip() -> Table {
     expect table.farmers[at].post("/seats", acceptance(code)).status() == 201
   }
 
+  table
+}
+
+// Mill has proposed the draft at 1,250, and then the facilitator has proposed the one at 12,000.
+fn after_a_slip() -> Table {
+  table = table_of_three()
   for (author, flow) in [(table.farmers[1], 1_250), (table.facilitator, 12_000)] {
     expect author.post("{table.week(1)}/proposals", table.draft_at(flow)).status() == 201
   }
@@ -582,6 +587,42 @@ test "votes from before a correction count only if they're cast again" with scen
     expect closed.int_at("rotation.releases.0.liters_per_hour")
       == if votes_again { 20_000 } else { 12_500 }
     expect closed.json_at("meeting.gauges_bought") == `["Fork"]`
+  })
+}
+
+fn Table.vote(self, farmer: TestClient, ballot: Str, week: Int = 1) -> Reply {
+  farmer.put("{@week(week)}/ballot", ballot)
+}
+
+const all_to_headgate: Str = """
+  \{"releases":[\{"from":0,"to":168,"liters_per_hour":1000000}],"turns":[\{"farm":"Headgate","from":0,"to":168}]}
+  """
+
+test "a ballot is refused if its proposal was swapped after it was read" with scenarios {
+  with_server(() => {
+    table = table_of_three()
+    (headgate, mill, last_ditch) = (table.farmers[0], table.farmers[1], table.farmers[2])
+    proposed = headgate.post("{table.week(1)}/proposals", table.draft_at(12_500))
+    expect table.vote(mill, `{"gauges":["Fork"]}`).status() == 204
+    corrected = table.correct(headgate, 1, all_to_headgate)
+
+    for (voter, ballot) in [
+      (mill, `{"proposal":1,"gauges":["Mill"]}`),
+      (last_ditch, `{"proposal":1,"version":1}`),
+      (last_ditch, `{"proposal":1,"version":3}`),
+    ] {
+      refused = table.vote(voter, ballot)
+      expect refused.status() == 409 and refused.text_at("error") == "proposal_has_changed"
+    }
+
+    expect refusal(table.vote(mill, `{"proposal":9,"version":2}`)) == "400 unknown_proposal"
+    expect proposed.int_at("version") == 1 and corrected.int_at("version") == 2
+    expect last_ditch.get(table.game).int_at("proposals.0.version") == 2
+
+    closed = table.close_meeting(1)
+    expect closed.int_at("meeting.proposal_votes.0.votes") == 0
+    expect closed.json_at("meeting.gauge_votes.1") == `{"farm":"Fork","votes":1}`
+    expect closed.json_at("meeting.gauge_votes.2") == `{"farm":"Mill","votes":0}`
   })
 }
 
