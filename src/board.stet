@@ -90,6 +90,9 @@ pub fn Board.check_rotation(self, rotation: Rotation) {
 // A proposal can't be withdrawn, since somebody may have voted for it.
 pub fn Board.propose(edit self, week: Int, author: Name?, rotation: Rotation) -> Proposal {
   claim identical(self, Board { ..old self, proposals: @proposals })
+  claim if succeeds {
+    result.version == 1 and @proposals == old @proposals + [result]
+  }
 
   @check_time(week, :meeting)
   @check_rotation(rotation)
@@ -135,7 +138,7 @@ pub fn Board.correct(
   claim if fails { identical(self, old self) }
   claim if succeeds {
     named?.rotation == result
-      and @proposals.first_where(it => it.number == number) == Proposal { number, author, rotation }
+      and @proposals.first_where(it => it.number == number)?.rotation == rotation
   }
 
   // **Nothing else changes, and nobody gains a proposal.**
@@ -145,10 +148,12 @@ pub fn Board.correct(
     @proposals[at] == was
       or (was.number == number
         and was.author == author
-        and @proposals[at] == Proposal { ..was, rotation })
+        and @proposals[at].rotation == rotation
+        and @proposals[at].is_correction_of(was))
   }
 
   at = @check_correction(week, author, number, rotation)
+  if @proposals[at].rotation != rotation { @proposals[at].version += 1 }
   replace(edit @proposals[at].rotation, rotation)
 }
 
@@ -176,7 +181,7 @@ pub spec fn Board.keeps_decisions_of(self, earlier: Board) -> Bool {
 }
 
 // Whether what was proposed and decided on the `earlier` board still stands, or else a meeting has
-// closed since. A proposal that `is_own` may have a new rotation.
+// closed since. A proposal that `is_own` may have been corrected.
 pub fn Board.keeps_agenda(self, earlier: Board, is_own: fn(Proposal) -> Bool) -> Bool {
   if @weeks.size > earlier.weeks.size { return true }
   @rotation == earlier.rotation
@@ -184,9 +189,7 @@ pub fn Board.keeps_agenda(self, earlier: Board, is_own: fn(Proposal) -> Bool) ->
     and (every farm in 0..@village.farms.size { @has_gauge(farm) == earlier.has_gauge(farm) })
     and every at, was in earlier.proposals {
       @proposals.get(at) is some(now)
-        and now.number == was.number
-        and now.author == was.author
-        and (now.rotation == was.rotation or is_own(was))
+        and (now == was or (is_own(was) and now.is_correction_of(was)))
     }
 }
 

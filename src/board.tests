@@ -53,10 +53,19 @@ test "a correction replaces one proposal's rotation, and isn't a proposal itself
 
   expect board.correct(1, "Mill", 1, mill_first) == dry_week
   expect board.proposals == [
-    Proposal { number: 1, author: "Mill", rotation: mill_first },
+    Proposal { number: 1, version: 2, author: "Mill", rotation: mill_first },
     Proposal { number: 2, author: "Fork", rotation: dry_week },
   ]
   expect board.propose(1, "Mill", dry_week).number == 3
+}
+
+test "a version rises with each change of rotation, even back to an earlier one" {
+  var board = Board(usual_village())
+  expect board.propose(1, "Mill", dry_week).version == 1
+  for (rotation, version) in [(dry_week, 1), (mill_first, 2), (mill_first, 2), (dry_week, 3)] {
+    _ = board.correct(1, "Mill", 1, rotation)
+    expect board.proposal(1).version == version
+  }
 }
 
 test "a correction is refused for its time, number, author or rotation, in that order" {

@@ -167,7 +167,10 @@ pub fn Game.correct(
 
   claim if fails { identical(self, old self) }
   claim if succeeds {
-    result == Proposal { number, author, rotation } and @board.proposals.has(result)
+    board.proposals.first_where(it => it.number == number) is some(was)
+      and result.version == was.version + (if rotation == was.rotation { 0 } else { 1 })
+      and result == Proposal { number, version: result.version, author, rotation }
+      and @board.proposals.has(result)
   }
 
   // **A correction changes nobody's ballot, nor which rotation she voted for.**
@@ -180,7 +183,7 @@ pub fn Game.correct(
   replaced = @board.correct(week, author, number, rotation)
   for edit holding in @holdings { holding.note_correction(number, replaced) }
 
-  Proposal { number, author, rotation }
+  @board.proposal(number)
 }
 
 // What the proposal on a farm's ballot says now.

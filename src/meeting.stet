@@ -6,7 +6,15 @@ import ./village { max_farms, Name }
 pub const gauge_cost = 50
 
 // `author` is a farm, or none for the facilitator.
-pub data Proposal is Json { number: Int, author: Name?, rotation: Rotation }
+pub data Proposal is Json { number: Int, version: Int = 1, author: Name?, rotation: Rotation }
+
+// Each change of rotation makes a new version, so a version only ever stands for one rotation.
+pub fn Proposal.is_correction_of(self, earlier: Proposal) -> Bool {
+  @number == earlier.number
+    and @author == earlier.author
+    and @version - 1 == earlier.version
+    and @rotation != earlier.rotation
+}
 
 // `proposal` is a proposal's number, or none to keep the rotation as it is. `gauges` has the farms
 // at whose gates the voter wants a gauge.

@@ -160,6 +160,19 @@ test "an author can't put her proposal in another's name" {
   expect not may_save("ann", with_proposal("ann"), game_in(with_proposal(each("fay", "bo"))))
 }
 
+test "an author can't change a rotation without a new version, or a version without a rotation" {
+  var unannounced = new_room("fay")
+  for farm, member in ["ann", "bo"] { unannounced.take_seat(member, "fay {farm}") }
+
+  _ = unannounced.propose("ann", 1, mill_first)
+  expect not may_save("ann", with_proposal("ann"), unannounced)
+
+  var put_back = game_in(with_proposal("ann"))
+  for rotation in [mill_first, dry_week] { _ = put_back.correct("ann", 1, 1, rotation) }
+
+  expect not may_save("ann", with_proposal("ann"), put_back)
+}
+
 test "a correction can't turn another farmer's vote to the new rotation" {
   vote = Move.vote(1, Ballot { proposal: 1 })
   var before = with_proposal("ann")

@@ -35,7 +35,8 @@ try:
     assert server.stdout.readline(), "the server didn't start"
     fay, ann = log_in("fay"), log_in("ann")
     games = {it["name"]: "/games/" + it["id"] for it in call(fay, "GET", "/games")["games"]}
-    assert call(ann, "GET", games["Meeting"])["proposals"][0]["rotation"]["diversions"] == []
+    [proposal] = call(ann, "GET", games["Meeting"])["proposals"]
+    assert proposal["rotation"]["diversions"] == [] and proposal["version"] == 1
 
     game = games["Midweek"]
     assert call(ann, "GET", game)["hour"] == 80
