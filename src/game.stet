@@ -110,9 +110,11 @@ pub fn Game.play(edit self, farm: Size, move: Move) {
   claim succeeds == (old self).allows(farm, move)
   claim if succeeds { @records(old self, farm, move) } else { identical(self, old self) }
 
-  // A vote is for what its proposal says when it's cast.
+  // **A vote is for the version that it names,** which is what its proposal says when it's cast.
   claim if succeeds and move is :vote(_, ballot) {
-    @voted_for(farm) == @board.proposals.first_where(it => it.number == ballot.proposal)?.rotation
+    named = @board.proposals.first_where(it => it.number == ballot.proposal)
+    @voted_for(farm) == named?.rotation
+      and (ballot.proposal is none or named?.version == (ballot.version else 1))
   }
 
   match move {
@@ -216,7 +218,8 @@ fn Game.ballots_to_count(self, voters: [Size]) -> List<Ballot> {
 spec fn Game.ballot_of(self, farm: Int) -> Ballot? {
   if not 0 <= farm < @holdings.size { return none }
   ballot = try @holdings[farm].ballot
-  if @voted_for(farm) == @named_rotation(farm) { ballot } else { Ballot { gauges: ballot.gauges } }
+  is_current = @voted_for(farm) == @named_rotation(farm)
+  if is_current { ballot } else { Ballot { version: ballot.version, gauges: ballot.gauges } }
 }
 
 pub spec fn Game.ballots_of(self, voters: [Int]) -> [Ballot] {

@@ -121,25 +121,40 @@ test "a vote stands if the proposal ends up saying what was voted for" {
   expect game.board.rotation == releasing(1_250)
 }
 
-type MeetingStep = vote(farm: u8, proposal: u8) | correct(proposal: u8, flow: u8)
+type MeetingStep =
+  | read_up(farm: u8)
+  | vote(farm: u8, proposal: u8)
+  | correct(proposal: u8, flow: u8)
 
-// There are three voters, two proposals and three rotations, so that they often coincide.
-test "a proposal's votes are from those who voted for it as it now stands" (
+// There are three voters, two proposals and three rotations, so that they often coincide. A voter
+// goes by her own copy of the proposals, which may be old.
+test "a proposal's votes are from those who read it as it now stands, and voted for that" (
   steps: List<MeetingStep>,
 ) {
   var game = Game(usual_village())
   for _ in 0..2 { _ = game.propose(1, none, releasing(0)) }
 
-  var flows = [0, 0], votes = Map<Int, (Int, Int)>()  // Each farm's proposal, and its flow then.
+  var copies = List.filled(3, game.board.proposals), is_stale = [[false; 2]; 3]
+  var flows = [0, 0], votes = Map<Int, (Int, Rotation)>()  // Each farm's proposal, as she read it.
   for step in steps {
     match step {
+      :read_up(farm) => {
+        copies[Int(farm) % 3] = game.board.proposals
+        is_stale[Int(farm) % 3] = [false; 2]
+      }
       :vote(farm, proposal) => {
-        at = Int(proposal) % 2
-        game.play(Int(farm) % 3, :vote(1, Ballot { proposal: at + 1 }))
-        votes[Int(farm) % 3] = (at, flows[at])
+        (voter, at) = (Int(farm) % 3, Int(proposal) % 2)
+        ballot = Ballot { proposal: at + 1, version: copies[voter][at].version }
+        refusal = refusal_of(() => game.play(voter, :vote(1, ballot)))
+        expect (refusal is not none) == is_stale[voter][at]
+        if refusal is none { votes[voter] = (at, copies[voter][at].rotation) }
       }
       :correct(proposal, flow) => {
         at = Int(proposal) % 2
+        if flows[at] != Int(flow) % 3 {
+          for edit marks in is_stale { marks[at] = true }
+        }
+
         flows[at] = Int(flow) % 3
         _ = game.correct(1, none, at + 1, releasing(flows[at]))
       }
@@ -148,7 +163,7 @@ test "a proposal's votes are from those who voted for it as it now stands" (
 
   customary = copy game.board.rotation
   game.close_meeting(1, [0, 1, 2])
-  counts = [0, 1].map(at => votes.count((_, vote) => vote == (at, flows[at])))
+  counts = [0, 1].map(at => votes.count((_, vote) => vote == (at, releasing(flows[at]))))
   expect game.board.weeks[0].minutes.proposal_votes.map(it => it.votes) == counts
   expect game.board.rotation
     == if counts.find_where(it => it >= 2) is some(at) { releasing(flows[at]) } else { customary }

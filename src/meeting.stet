@@ -16,9 +16,9 @@ pub fn Proposal.is_correction_of(self, earlier: Proposal) -> Bool {
     and @rotation != earlier.rotation
 }
 
-// `proposal` is a proposal's number, or none to keep the rotation as it is. `gauges` has the farms
-// at whose gates the voter wants a gauge.
-pub data Ballot is Json { proposal: Int? = none, gauges: List<Name> = [] }
+// `proposal` is a proposal's number, or none to keep the rotation as it is. `version` is the one
+// that the voter read, and none means 1. `gauges` has the farms at whose gates she wants a gauge.
+pub data Ballot is Json { proposal: Int? = none, version: Int? = none, gauges: List<Name> = [] }
   where gauges.size <= max_farms
 
 pub data ProposalVotes is Json { proposal: Int, votes: Size }
