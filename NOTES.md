@@ -1,8 +1,7 @@
 # Notes
 
 ## Open questions
-1. What should become of votes that were cast before a correction? The ticket doesn't say. Counting them would let an author swap in a rotation that nobody voted for (rule 6), erasing them would change other people's ballots (rules 5 and 7), and refusing the correction would tell her that somebody had voted (rule 5). So the correction goes through, and such a vote counts only while the proposal says what was voted for. The price is that even a small fix needs a new vote, and that an author can sink her own proposal by correcting it just before the count.
-2. Should a ballot be able to say which wording it's for? It has only a number, so it's for whatever the proposal says when the ballot arrives, even if the voter last read it before a correction.
+None.
 
 ## Rules that must always hold
 1. Water released always equals water delivered, lost, spilled and still in the canal.
@@ -15,6 +14,7 @@
 8. While a fork is diverted, no water enters a branch that isn't named.
 9. Under a drafted rotation, week after week with turns kept, no farm gets water from another's slot.
 10. Nobody but its author changes a proposal. A refused correction changes nothing, and correcting never gives anyone more than two proposals in a meeting.
+11. My vote is accepted only for the version that I named.
 
 ## Other rules
 - The facilitator doesn't farm or vote, and a member has one farm in a game.
@@ -26,7 +26,8 @@
 - Each farm, and the facilitator, may make two proposals a meeting, and can't withdraw them. She may correct them as often as she likes while the meeting is open. A correction is refused for its time, and then for `unknown_proposal`, `not_your_proposal` or its rotation, in that order.
 - A rotation has at most 168 releases, 200 turns and 200 diversions, and a gate's plan at most 200 openings. A request's body is at most 64 KiB, or 128 KiB if it's a rotation, so that any draft fits.
 - A farmer may change her ballot until the meeting closes. Not voting counts as wanting no change. Every meeting announces its counts, however small it is. So a unanimous vote isn't secret, and with two players each can work out the other's ballot.
-- A vote is for the rotation that its proposal had when it was cast. While the proposal says anything else, even in the order of its lists, the vote counts as wanting no change, and that goes for the author's own too. It counts again if the proposal is put back, or she votes again. The ballot's gauges count either way.
+- A vote is for the rotation that its proposal had when it was cast. While the proposal says anything else, even in the order of its lists, the vote counts as wanting no change, and that goes for the author's own too. It counts again if the proposal is put back, or she votes again. The ballot's gauges count either way. So even a small fix needs a new vote, and an author can sink her own proposal by correcting it just before the count. The owner accepts that.
+- A ballot is refused for its time, then for `unknown_proposal`, then for its gauges, and last for `proposal_has_changed`. Her farm shows its `version` only if she sent one. A proposal that was saved before there were versions is version 1.
 - If the fund can't pay for every gauge with a majority, those with the most votes are bought, and then those listed first. A gauge reads from the week in which it's bought.
 - Turns may overlap. Of overlapping releases the largest applies, and of overlapping openings the widest.
 - A move names its week, and is refused in any other. A gate's new plan only affects hours that haven't been run.

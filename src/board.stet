@@ -158,18 +158,23 @@ pub fn Board.correct(
 }
 
 pub fn Board.check_ballot(self, week: Int, ballot: Ballot) {
+  spec named = @proposals.first_where(it => it.number == ballot.proposal)
   claim succeeds
     == (@phase is :meeting
       and week == @weeks.size + 1
-      and (ballot.proposal is none or @proposals.any(it => it.number == ballot.proposal))
+      and (ballot.proposal is none or named?.version == (ballot.version else 1))
       and every name in ballot.gauges {
         any at, farm in @village.farms { farm.name == name and not @has_gauge(at) }
       })
 
   @check_time(week, :meeting)
-  if ballot.proposal is some(number) { _ = @proposal(number) }
+  version = if ballot.proposal is some(number) { some(@proposal(number).version) } else { none }
   for name in ballot.gauges {
     if @has_gauge(@farm_named(name)) { fail Refusal.has_gauge }
+  }
+
+  if version is some(current) and current != (ballot.version else 1) {
+    fail Refusal.proposal_has_changed
   }
 }
 

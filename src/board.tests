@@ -94,6 +94,24 @@ test "proposals and ballots name only what exists" {
   expect board.check_ballot(1, Ballot { gauges: ["Nowhere"] }) fails Refusal.unknown_farm
 }
 
+test "a ballot's version is checked last, and only if it names a proposal" {
+  var board = Board(usual_village())
+  board.close_meeting(1, [Ballot { gauges: ["Mill"] }], 1)
+  board.run_week()
+  _ = board.propose(2, none, dry_week)
+  _ = board.correct(2, none, 1, mill_first)
+  board.check_ballot(2, Ballot { proposal: 1, version: 2 })
+
+  version = each(none, some(1), some(3), some(0), some(Int.min_value()))
+  stale = Ballot { proposal: 1, version }
+  expect board.check_ballot(1, stale) fails Refusal.wrong_week
+  expect board.check_ballot(2, Ballot { ..stale, proposal: 2 }) fails Refusal.unknown_proposal
+  expect board.check_ballot(2, Ballot { ..stale, gauges: ["Nowhere"] }) fails Refusal.unknown_farm
+  expect board.check_ballot(2, Ballot { ..stale, gauges: ["Mill"] }) fails Refusal.has_gauge
+  expect board.check_ballot(2, stale) fails Refusal.proposal_has_changed
+  board.check_ballot(2, Ballot { ..stale, proposal: none })
+}
+
 test "the dam stops when the reservoir is empty" {
   var board = Board(Setup { name: "Puddle", reservoir_liters: 2_500 }.village())
   flood = rotation.Release { from: 0, to: 168, liters_per_hour: 1_000 }

@@ -425,8 +425,10 @@ fn Table.correct(self, person: TestClient, number: Int, rotation: Str, week: Int
 
 const usual_farms: [Str] = ["Headgate", "Fork", "Mill", "Sandy End", "Acacia", "Last Ditch"]
 
-fn Table.draft_at(self, liters_per_hour: Int) -> Text {
-  plan = plan_of(usual_farms.map(name => (name, 28)), liters_per_hour)
+const tail_first: [Str] = ["Last Ditch", "Headgate", "Fork", "Mill", "Sandy End", "Acacia"]
+
+fn Table.draft_at(self, liters_per_hour: Int, order: [Str] = usual_farms) -> Text {
+  plan = plan_of(order.map(name => (name, 28)), liters_per_hour)
   @facilitator.post("{@game}/draft", plan).json_at("rotation")
 }
 
@@ -477,7 +479,7 @@ test "a correction shows at once, outlasts a kill, and is adopted as corrected" 
     expect headgate.get(table.game).json_at("proposals.0.rotation") == meant
 
     for voter in [mill, last_ditch] {
-      expect voter.put("{table.week(1)}/ballot", `{"proposal":1}`).status() == 204
+      expect table.vote(voter, `{"proposal":1,"version":2}`).status() == 204
     }
 
     closed = table.close_meeting(1)
@@ -576,10 +578,11 @@ test "votes from before a correction count only if they're cast again" with scen
     expect headgate.get(farm).json_at("ballot") == ballot
     expect headgate.get(farm).json_at("outdated_vote") == table.draft_at(1_250)
 
-    expect mill.put("{table.week(1)}/ballot", `{"proposal":1}`).status() == 204
+    expect table.vote(mill, `{"proposal":1,"version":2}`).status() == 204
     if votes_again {
-      expect headgate.put("{table.week(1)}/ballot", ballot).status() == 204
-      expect headgate.get(farm).body == as_cast.body
+      again = `{"proposal":1,"version":2,"gauges":["Fork"]}`
+      expect table.vote(headgate, again).status() == 204
+      expect headgate.get(farm).body == as_cast.body.replace(ballot, again)
     }
 
     closed = table.close_meeting(1)
@@ -623,6 +626,47 @@ test "a ballot is refused if its proposal was swapped after it was read" with sc
     expect closed.int_at("meeting.proposal_votes.0.votes") == 0
     expect closed.json_at("meeting.gauge_votes.1") == `{"farm":"Fork","votes":1}`
     expect closed.json_at("meeting.gauge_votes.2") == `{"farm":"Mill","votes":0}`
+  })
+}
+
+fn Table.expect_adopts(self, rotation: Str, votes: Int) {
+  closed = @close_meeting(1)
+  expect closed.int_at("meeting.adopted") == 1 and closed.json_at("rotation") == rotation
+  expect closed.int_at("meeting.proposal_votes.0.votes") == votes
+}
+
+test "a version outlasts a kill, and can then be voted for" with scenarios {
+  with_server(() => {
+    table = table_of_three()
+    (headgate, draft) = (table.farmers[0], table.draft_at(12_500))
+    first_try = table.draft_at(12_500, tail_first)
+    expect headgate.post("{table.week(1)}/proposals", first_try).status() == 201
+    expect table.correct(headgate, 1, draft).status() == 200
+
+    kill()
+    start([])
+    expect headgate.get(table.game).int_at("proposals.0.version") == 2
+    for voter in table.farmers[1..] {
+      expect table.vote(voter, `{"proposal":1,"version":2}`).status() == 204
+    }
+
+    table.expect_adopts(draft, votes: 2)
+  })
+}
+
+test "a proposal that's put back has a new version, and its old votes" with scenarios {
+  with_server(() => {
+    table = table_of_three()
+    (headgate, mill, last_ditch) = (table.farmers[0], table.farmers[1], table.farmers[2])
+    draft = table.draft_at(12_500)
+    expect headgate.post("{table.week(1)}/proposals", draft).status() == 201
+    expect table.vote(mill, `{"proposal":1}`).status() == 204
+    expect table.correct(headgate, 1, table.draft_at(12_500, tail_first)).int_at("version") == 2
+    expect table.correct(headgate, 1, draft).int_at("version") == 3
+
+    expect refusal(table.vote(last_ditch, `{"proposal":1}`)) == "409 proposal_has_changed"
+    expect table.vote(last_ditch, `{"proposal":1,"version":3}`).status() == 204
+    table.expect_adopts(draft, votes: 2)
   })
 }
 
@@ -724,7 +768,7 @@ test "whatever fails, a correction that races the count takes no earlier vote" w
   })
 }
 
-test "a vote that races a correction is counted, or shown to be outdated" with scenarios {
+test "a vote that races a correction is refused, or shown to be outdated" with scenarios {
   with_server(() => {
     table = new_table("fay", ["ann"])
     (fay, ann) = (table.facilitator, table.farmers[0])
@@ -736,10 +780,14 @@ test "a vote that races a correction is counted, or shown to be outdated" with s
       )
     })
 
-    expect voted.status() == 204 and corrected.status() == 200
-    is_outdated = ann.get("{table.game}/farm").contains("outdated_vote")
-    expect table.close_meeting(1).json_at("rotation.diversions")
-      == if is_outdated { "[]" } else { `[{"toward":"Acacia","from":0,"to":1}]` }
+    expect corrected.status() == 200
+    if ann.get("{table.game}/farm").contains("outdated_vote") {
+      expect voted.status() == 204
+    } else {
+      expect refusal(voted) == "409 proposal_has_changed"
+    }
+
+    expect table.close_meeting(1).json_at("rotation.diversions") == "[]"
   })
 }
 
@@ -806,7 +854,7 @@ fn transcript(after_each_move: fn()) -> List<Text> {
     ann.new_request("PUT", "{table.week(1)}/ballot", `{"proposal":1,"gauges":["Mill"]}`),
     bo.new_request("PUT", "{table.week(1)}/proposals/1", diverting("Mill")),
     bo.new_request("PUT", "{table.week(1)}/proposals/1", all_to_the_mill),
-    bo.new_request("PUT", "{table.week(1)}/ballot", `{"proposal":1,"gauges":["Mill"]}`),
+    bo.new_request("PUT", "{table.week(1)}/ballot", `{"proposal":1,"version":3,"gauges":["Mill"]}`),
     fay.new_request("POST", "{table.week(1)}/close", ""),
     fay.new_request("POST", "{table.week(1)}/run", `{"until":7}`),
     bo.new_request("PUT", "{table.week(1)}/gate", always_open),
@@ -938,6 +986,7 @@ fn Table.look_and_try(self, farmer: TestClient, week: Int) {
 
     _ = person.put("{@game}/crop", `{"crop":"millet"}`)
     @try_correcting(person, week)
+    _ = @vote(person, `{"proposal":1,"version":9}`, week)
     _ = person.put("{@week(week)}/ballot", `{"gauges":["Acacia"]}`)
     _ = person.post("{@week(week)}/clearing", `{"reach":"Sandy End"}`)
     _ = person.put("{@week(week)}/gate", same_plan)
@@ -1091,7 +1140,7 @@ fn set_up_customer(name: Str) -> Customer {
   expect table.correct(farmer, 1, rotation.replace("900", "800")).status() == 200
   expect farmer.post("{table.game}/forecast", rotation).status() == 200
   expect farmer.post("{table.game}/draft", plan_of([("b", 9)])).status() == 200
-  ballot = `{"proposal":1,"gauges":["NAME"]}`.replace("NAME", name)
+  ballot = `{"proposal":1,"version":2,"gauges":["NAME"]}`.replace("NAME", name)
   expect farmer.put("{table.week(1)}/ballot", ballot).status() == 204
   expect farmer.put("{table.game}/crop", `{"crop":"millet"}`).status() == 204
   expect table.close_meeting(1).status() == 200

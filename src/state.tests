@@ -128,13 +128,13 @@ test "a proposal isn't lost while its meeting is open" {
 const dry_week = Rotation { releases: [], turns: [] }
 const mill_first = Rotation { releases: [], turns: [Turn { farm: "Mill", from: 0, to: 1 }] }
 
-// Fay runs the game "g", which Ann and Bo play, and `author` has proposed a dry week.
-fn with_proposal(author: Str) -> State {
+// Fay runs the game "g", which Ann and Bo play, and `author` has made a proposal.
+fn with_proposal(author: Str, rotation: Rotation = dry_week) -> State {
   var state = State {}
   state.rooms.insert("g", new_room("fay"))
   seat(edit state, "g", "ann", "fay 0")
   seat(edit state, "g", "bo", "fay 1")
-  change_game(edit state, room => { _ = room.propose(author, 1, dry_week) })
+  change_game(edit state, room => { _ = room.propose(author, 1, rotation) })
   state
 }
 
@@ -161,11 +161,7 @@ test "an author can't put her proposal in another's name" {
 }
 
 test "an author can't change a rotation without a new version, or a version without a rotation" {
-  var unannounced = new_room("fay")
-  for farm, member in ["ann", "bo"] { unannounced.take_seat(member, "fay {farm}") }
-
-  _ = unannounced.propose("ann", 1, mill_first)
-  expect not may_save("ann", with_proposal("ann"), unannounced)
+  expect not may_save("ann", with_proposal("ann"), game_in(with_proposal("ann", mill_first)))
 
   var put_back = game_in(with_proposal("ann"))
   for rotation in [mill_first, dry_week] { _ = put_back.correct("ann", 1, 1, rotation) }
@@ -181,8 +177,15 @@ test "a correction can't turn another farmer's vote to the new rotation" {
   _ = room.correct("ann", 1, 1, mill_first)
   expect may_save("ann", before, room)
 
-  room.play("bo", vote)
+  room.play("bo", :vote(1, Ballot { proposal: 1, version: 2 }))
   expect not may_save("ann", before, room)
+
+  // Here Bo's ballot is the very same, and only the rotation that it was cast for differs.
+  fork_first = Rotation { releases: [], turns: [Turn { farm: "Fork", from: 0, to: 1 }] }
+  var turned = game_in(with_proposal("ann", fork_first))
+  turned.play("bo", vote)
+  _ = turned.correct("ann", 1, 1, mill_first)
+  expect not may_save("ann", before, turned)
 }
 
 test "a member runs at most 50 games" {
