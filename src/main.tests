@@ -4,7 +4,8 @@ import tasks
 import server/access_test { Customer }
 import server/request_search
 import server/scenarios {
-  Reply, TestClient, anonymous, as_user, day, kill, power_loss, start, wait,
+  Reply, TestClient, anonymous, as_user, checkpoint, day, kill, power_loss, set_disk_fault, start,
+  wait,
 }
 import server/two_worlds
 import ./village { Farm, Setup }
@@ -1115,6 +1116,61 @@ test "correcting a proposal doesn't show whether anyone has voted for it" with s
     )
     expect table.correct(bo, 1, diverting("Mill")).status() == 200
     table.try_plans(bo)
+  })
+}
+
+// Each is good at some point in a week, for somebody. Any of them may be sent with another's body.
+const weekly_requests: [(Str, Str, Str)] = [
+  ("PUT", "crop", `{"crop":"onions"}`),
+  ("PUT", "weeks/1/ballot", `{"gauges":["Mill"]}`),
+  ("PUT", "weeks/1/ballot", `{"proposal":1,"version":2}`),
+  ("PUT", "weeks/1/gate", always_open),
+  ("POST", "weeks/1/clearing", `{"reach":"Mill"}`),
+  ("POST", "weeks/1/proposals", all_to_the_mill),
+  ("POST", "weeks/1/run", `{"until":9}`),
+]
+
+data DrawnRequest { sender: u8, request: u8, other_body: u8?, key: u8? }
+type DrawnRequests = List<DrawnRequest> where it.size <= 20
+
+test "no request in a game is logged, whoever sends it and however it ends" (
+  in_meeting: DrawnRequests,
+  in_watering: DrawnRequests,
+) with scenarios {
+  with_server(() => {
+    table = new_table("fay", ["ann", "bo"])
+    senders = table.farmers + [table.facilitator, sign_up("cy"), anonymous()]
+    wait(1m)  // The server has its own lines to write as it starts.
+    since = checkpoint()
+    for at, drawn in in_meeting + in_watering {
+      if at == in_meeting.size { expect table.close_meeting(1).status() == 200 }
+      var sender = senders[drawn.sender % senders.size]
+      if drawn.key is some(key) { sender = sender.with_header("idempotency-key", "k{key % 3}") }
+      (method, path, _) = weekly_requests[drawn.request % weekly_requests.size]
+      (_, _, body) = weekly_requests[(drawn.other_body else drawn.request) % weekly_requests.size]
+      expect sender.call(method, "{table.game}/{path}", body).status() < 500
+    }
+
+    wait(1m)  // Some lines are saved up and written later.
+    expect since.log_lines().is_empty() and since.output() == ""
+  })
+}
+
+test "a move that can't be saved is logged as an error, with no member or game" with scenarios {
+  with_server(() => {
+    table = new_table("fay", [])
+    joined = anonymous().post("/join", "name=ann&password=ann+password", :form)
+    ann = as_user("ann").with_login(joined)
+    expect ann.post("/seats", acceptance(table.next_code())).status() == 201
+
+    since = checkpoint()
+    set_disk_fault(:full)
+    expect ann.put("{table.game}/crop", `{"crop":"onions"}`).status() == 507
+    wait(1m)
+    expect since.was_logged("the disk is full") and since.was_logged("507")
+    for id in [joined.text_at("id"), table.game.trim_prefix("/games/")] {
+      expect not since.was_logged(id)
+    }
   })
 }
 
