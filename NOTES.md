@@ -15,6 +15,7 @@ None.
 9. Under a drafted rotation, week after week with turns kept, no farm gets water from another's slot.
 10. Nobody but its author changes a proposal. A refused correction changes nothing, and correcting never gives anyone more than two proposals in a meeting.
 11. My vote is accepted only for the version that I named.
+12. Neither the log nor a forecast shows anyone's private moves.
 
 ## Other rules
 - The facilitator doesn't farm or vote, and a member has one farm in a game.

@@ -51,7 +51,13 @@ fn serve(store_options: saved_state.Options) {
   http_config = http.Config {
     max_body: 65_536,
     max_kept_response: max_kept_reply,
-    logged_params: ["id"],  // The log shows each write's :id, so it mustn't be a secret.
+
+    // Whoever runs the server may be in a game, so the log mustn't show who made a private move.
+    // Besides the start and the end, `quiet` drops the library's lines about rejected requests,
+    // which name their callers. Warnings and errors stay.
+    audit_before_write: false,
+    log_requests: false,
+    quiet: true,
   }
 
   // Check the settings first, since opening the data may upgrade it, and that can't be undone.

@@ -71,4 +71,4 @@ written = all_that_is_written(with_private_moves=True)
 telling = [line for line in written if re.search(r"/(crop|ballot|gate|clearing)", line)]
 assert not telling, telling
 assert written == all_that_is_written(with_private_moves=False), written
-assert any("WARNING: the data folder has no store" in line for line in written), written
+assert any("a new empty one was created" in line for line in written), "warnings have to be kept"
