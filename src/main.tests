@@ -434,8 +434,9 @@ fn Table.draft_at(self, liters_per_hour: Int, order: [Str] = usual_farms) -> Tex
 }
 
 // The farmers are at Headgate, Mill and Last Ditch.
-fn table_of_three() -> Table {
-  table = Table { ..new_table("fay", []), farmers: ["ann", "bo", "cy"].map(name => sign_up(name)) }
+fn table_of_three(setup: Str = usual_setup) -> Table {
+  farmers = ["ann", "bo", "cy"].map(name => sign_up(name))
+  table = Table { ..new_table("fay", [], setup), farmers }
   invitations = table.facilitator.get("{table.game}/invitations")
   for at, farm in [0, 2, 5] {
     code = invitations.text_at("invitations.{farm}.code")
@@ -668,6 +669,64 @@ test "a proposal that's put back has a new version, and its old votes" with scen
     expect refusal(table.vote(last_ditch, `{"proposal":1}`)) == "409 proposal_has_changed"
     expect table.vote(last_ditch, `{"proposal":1,"version":3}`).status() == 204
     table.expect_adopts(draft, votes: 2)
+  })
+}
+
+// Mill proposes the rotation, and everyone votes for it.
+fn Table.propose_and_vote(self, week: Int, rotation: Str) {
+  expect @farmers[1].post("{@week(week)}/proposals", rotation).status() == 201
+  for farmer in @farmers { expect @vote(farmer, `{"proposal":1}`, week).status() == 204 }
+}
+
+// Each farm's figure, in the forecast at this place in the reply.
+fn from_last_week(reply: Reply, at: Str) -> List<Int> {
+  List.filled_by(6, farm => reply.int_at("{at}.farms.{farm}.from_last_week_liters"))
+}
+
+test "a forecast shows who gets last week's water, whatever was done in private" with scenarios {
+  has_secrets = each(false, true)
+  with_server(() => {
+    table = table_of_three()
+    (headgate, mill, path) = (table.farmers[0], table.farmers[1], "{table.game}/forecast")
+    table.propose_and_vote(1, table.draft_at(12_500))
+    for at in ["current", "proposals.0"] { expect from_last_week(mill.get(path), at) == [0; 6] }
+    expect table.close_meeting(1).status() == 200
+    if has_secrets {
+      expect headgate.put("{table.week(1)}/gate", always_open).status() == 204
+      expect mill.post("{table.week(1)}/clearing", `{"reach":"Acacia"}`).status() == 204
+    }
+
+    expect table.run(1, 100).status() == 200
+    expect from_last_week(mill.get(path), "current") == [0; 6]
+    expect table.run(1).status() == 200
+
+    draft = mill.post("{table.game}/draft", plan_of(tail_first.map(name => (name, 28))))
+    table.propose_and_vote(2, draft.json_at("rotation"))
+    seen = mill.get(path)
+    expect from_last_week(seen, "current") == [0, 0, 0, 0, 0, 129_983]
+    expect seen.int_at("current.farms.5.liters") == 233_587
+    expect from_last_week(seen, "proposals.0") == [0, 0, 0, 0, 90_701, 0]
+    expect seen.int_at("proposals.0.farms.5.liters") == 236_348
+
+    proposed = seen.json_at("proposals.0")
+    expect draft.json_at("forecast") == proposed
+    expect mill.post(path, draft.json_at("rotation")).body == proposed
+    expect table.close_meeting(2).status() == 200 and table.run(2, 100).status() == 200
+    expect mill.get(path).json_at("current") == proposed
+  })
+}
+
+test "a forecast has no water from last week if the dam had stopped in time" with scenarios {
+  with_server(() => {
+    table = table_of_three(`{"name":"Dryford","reservoir_liters":1750000}`)
+    table.propose_and_vote(1, table.draft_at(12_500))
+    expect table.close_meeting(1).status() == 200
+    ran = table.run(1)
+    expect ran.int_at("released_by_hour.139") == 12_500 and ran.int_at("released_by_hour.140") == 0
+
+    table.propose_and_vote(2, table.draft_at(12_500, tail_first))
+    seen = table.facilitator.get("{table.game}/forecast")
+    for at in ["current", "proposals.0"] { expect from_last_week(seen, at) == [0; 6] }
   })
 }
 
