@@ -7,7 +7,9 @@ import ./layout { Flow, Layout }
 import ./rotation { hours_per_week, Rotation }
 import ./village { Name }
 
-pub data Share is Json { farm: Name, liters: Int }
+// `liters` is of this week's release, whenever that arrives. `from_last_week_liters` is what she
+// gets this week of last week's.
+pub data Share is Json { farm: Name, liters: Int, from_last_week_liters: Int = 0 }
 
 pub data Forecast is Json {
   released_liters: Int,

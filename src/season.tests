@@ -442,3 +442,40 @@ test "whenever it's read, a forecast is what honest farms get of that week's rel
       + promised.spilled_liters
       + promised.in_canal_liters
 }
+
+test "whenever it's read, a forecast has what honest farms get of last week's release" (
+  farms: DrawnFarms,
+  weeks: DrawnWeeks,
+  is_steady: Bool,
+  read_at: u8,
+) {
+  set_time_limit(120s)
+  var game = new_game(farms, weeks.size)
+  for at, drawn in if is_steady { with_steady_release(weeks) } else { weeks } {
+    at_meeting = copy game.board
+    hold_meeting(edit game, at + 1, drawn)
+    promised = forecast.of(at_meeting, game.board.rotation)
+    game.run(at + 1, Int(read_at) % 168)
+    expect forecast.of(game.board, game.board.rotation) == promised
+
+    game.run(at + 1, 168)
+    season = Season { board: game.board, received: [] }
+    for farm, share in promised.farms {
+      travel = season.travel_hours(share.farm)
+      expect share.from_last_week_liters == game.farmstead(farm).received_by_hour[..travel].sum()
+    }
+
+    if game.board.phase is :harvested {
+      expect forecast.of(game.board, game.board.rotation) == promised
+    }
+  }
+}
+
+// The board has the gauges' readings, which do show thefts and clearing.
+test "no theft or clearing changes a forecast" (farms: DrawnFarms, weeks: DrawnWeeks) {
+  set_time_limit(120s)
+  plan = with_steady_release(weeks)
+  honest = play_season(farms, plan.map(week => DrawnWeek { ..week, thefts: [], clearing: none }))
+  board = play_season(farms, plan).board
+  expect forecast.of(board, board.rotation) == forecast.of(honest.board, honest.board.rotation)
+}
