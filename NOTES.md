@@ -41,6 +41,6 @@ None.
 - A farmer sees the silt in the reach that leads to her own gate, but not who cleared it. The meeting sees no silt.
 - A finding uses two gauges, or a gauge and the dam, and accuses only when no honest play could explain an hour's reading. It supposes that no silt was ever cleared, so a farmer who has cleared a choked reach can take half of a full canal unreported. It names farms above a fork even if the other branch's gauge suggests that they took nothing.
 - A finding doesn't judge water that passed one of its farms in her turn, or that was diverted away at any fork between the dam and its gauge, even one above its own stretch. Water is judged in the week when it reaches the gauge.
-- A forecast also supposes that no silt was cleared, and follows the current week's whole release, whenever it's read, until that has left the canal. Its turns and diversions repeat in the next week. It leaves out last week's water. In the season's last week, what won't arrive by the harvest is `in_canal_liters`.
+- A forecast also supposes that no silt was cleared, and follows the current week's whole release, whenever it's read, until that has left the canal. Its turns and diversions repeat in the next week. Last week's water is only in `from_last_week_liters`, and in none of its totals. That goes by what the dam really released, and by last week's own rotation until that week ended. In the season's last week, what won't arrive by the harvest is `in_canal_liters`.
 - Trying a rotation or drafting one changes nothing, uses no proposal and draws only on what the meeting knows. A draft's order is refused if it's empty or has a slot under one hour, and then for `unknown_farm`, `repeated_farm` or `too_many_hours`, in that order.
 - A member may use 10,000 `idempotency-key`s a day. A repeat gets the first reply if that was at most 16 KiB, and otherwise 409 `already_done`.

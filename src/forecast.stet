@@ -9,7 +9,7 @@ import ./village { Name }
 
 // `liters` is of this week's release, whenever that arrives. `from_last_week_liters` is what she
 // gets this week of last week's.
-pub data Share is Json { farm: Name, liters: Int, from_last_week_liters: Int = 0 }
+pub data Share is Json { farm: Name, liters: Int, from_last_week_liters: Int }
 
 pub data Forecast is Json {
   released_liters: Int,
@@ -23,13 +23,23 @@ pub data Forecast is Json {
 // Follows this week's whole release until it has left the canal or the season ends, with the turns
 // and diversions repeating. It supposes that nobody has cleared any silt.
 pub fn of(board: Board, rotation: Rotation) -> Forecast {
-  var canal = Canal(Layout(board.village))
-  for _ in 1..board.week_number() { canal.settle_silt() }
-
+  var canal = empty_canal(board, board.week_number())
   openings = openings_by_hour(board, rotation)
   named = rotation.named_by_hour(board.village.farms)
   var reservoir = reservoir_at_meeting(board)
-  var farms = board.village.farms.map(farm => Share { farm: farm.name, liters: 0 })
+  var farms = board.village.farms.map(farm => {
+    Share { farm: farm.name, liters: 0, from_last_week_liters: 0 }
+  })
+
+  // Each hour's water travels apart from the rest, so last week's can be followed by itself.
+  var leftover = canal_at_meeting(board)
+  for hour in 0..hours_per_week {
+    if leftover.liters_in_transit() == 0 { break }
+    for at, gate in leftover.flow(0, openings[hour], named[hour]) {
+      farms[at].from_last_week_liters += gate.taken
+    }
+  }
+
   weeks = if board.week_number() == board.village.weeks { 1 } else { 2 }
   for elapsed in 0..weeks * hours_per_week {
     if elapsed == hours_per_week { canal.settle_silt() }
@@ -61,6 +71,27 @@ pub fn of(board: Board, rotation: Rotation) -> Forecast {
 pub fn try_out(board: Board, rotation: Rotation) -> Forecast {
   board.check_rotation(rotation)
   of(board, rotation)
+}
+
+// It has the silt that this week would have if none had ever been cleared.
+fn empty_canal(board: Board, week: Int) -> Canal {
+  var canal = Canal(Layout(board.village))
+  for _ in 1..week { canal.settle_silt() }
+
+  canal
+}
+
+// The canal as last week would have left it, if turns were kept. Water crosses it in less than a
+// week, so none is older than that.
+fn canal_at_meeting(board: Board) -> Canal {
+  last_week = board.weeks.get(board.week_number() - 2) else return empty_canal(board, 1)
+  var canal = empty_canal(board, last_week.number)
+  openings = openings_by_hour(board, last_week.rotation)
+  named = last_week.rotation.named_by_hour(board.village.farms)
+  for hour, release in last_week.released { _ = canal.flow(release, openings[hour], named[hour]) }
+
+  canal.settle_silt()
+  canal
 }
 
 fn reservoir_at_meeting(board: Board) -> Int {

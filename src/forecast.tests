@@ -33,7 +33,7 @@ test "a forecast in midweek doesn't tell the tail that its water is gone" {
   game.close_meeting(1, [])
   game.run(1, 100)
   expect of(game.board, game.board.rotation).farms[3]
-    == Share { farm: "Sandy End", liters: 182_019 }
+    == Share { farm: "Sandy End", liters: 182_019, from_last_week_liters: 0 }
 }
 
 test "a forecast doesn't promise the tail what next week's silt or the harvest will take" {
@@ -41,4 +41,15 @@ test "a forecast doesn't promise the tail what next week's silt or the harvest w
   farms = List.filled(24, DrawnFarm { up: 0, hours: 6, seepage: 0 })
   board = Board(drawn_village(farms, weeks))
   expect of(board, board.rotation).farms[23].liters == liters
+}
+
+test "last week's water is followed down the longest canal, in the season's last week too" {
+  var game = Game(drawn_village(List.filled(24, DrawnFarm { up: 0, hours: 6, seepage: 0 }), 2))
+  for week in 1..=2 {
+    game.close_meeting(week, [])
+    game.run(week, 168)
+  }
+
+  expect of(game.board, game.board.rotation).farms[23].from_last_week_liters == 75_140
+  expect game.farmstead(23).received_liters == 75_140
 }
