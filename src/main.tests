@@ -1242,6 +1242,20 @@ test "an old session needs the password to delete the account" with scenarios {
   })
 }
 
+test "a wrong password deletes nothing, even just after logging in" with scenarios {
+  with_server(() => {
+    table = table_of_three()
+    (fay, mill) = (table.facilitator, table.farmers[1])
+    refused = fay.call("DELETE", "/me", `{"password":"not her password"}`)
+    expect refused.status() == 403 and refused.text_at("error") == "bad_password"
+    wait(1m)
+    for person in [fay, mill] { expect person.get(table.game).status() == 200 }
+
+    expect fay.call("DELETE", "/me", `{"password":"fay password"}`).status() == 204
+    expect mill.delete("/me").status() == 204
+  })
+}
+
 // A customer is one village.
 fn set_up_customer(name: Str) -> Customer {
   setup = `{"name":"NAME","weeks":3,"reservoir_liters":3000000,"fund":150,"farms":[`
