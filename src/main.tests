@@ -4,8 +4,8 @@ import tasks
 import server/access_test { Customer }
 import server/request_search
 import server/scenarios {
-  Reply, TestClient, anonymous, as_user, checkpoint, day, kill, power_loss, set_disk_fault, start,
-  wait,
+  BodyType, Reply, TestClient, anonymous, as_user, checkpoint, day, kill, power_loss,
+  set_disk_fault, start, wait,
 }
 import server/two_worlds
 import ./village { Farm, Setup }
@@ -1253,6 +1253,38 @@ test "a wrong password deletes nothing, even just after logging in" with scenari
 
     expect fay.call("DELETE", "/me", `{"password":"fay password"}`).status() == 204
     expect mill.delete("/me").status() == 204
+  })
+}
+
+const no_password: [Str] = ["", "\{}", `{"password":null}`]
+const right_password: [Str] = ["password=ann+password", `{"password":"ann password"}`]
+
+const wrong_password: [Str] = [
+  "password=bo+password",
+  "password=",
+  `{"password":"Ann password"}`,
+  `{"password":""}`,
+  `{"password":12345678}`,
+  `{"password":false}`,
+  `{"password":["ann password"]}`,
+  `{"password":{}}`,
+]
+
+test "only the right password deletes an account, or none just after a login" with scenarios {
+  (body, age) = (each(no_password + right_password + wrong_password), each(0s, 599s, 601s))
+
+  // `curl -d` calls its body a form, even if it's JSON.
+  body_type: BodyType = if body.starts_with("\{") { each(BodyType.json, :form) } else { :form }
+  with_server(() => {
+    ann = sign_up("ann")
+    wait(age)
+    reply = ann.call("DELETE", "/me", body, body_type)
+    if right_password.has(body) or (no_password.has(body) and age < 10m) {
+      expect reply.status() == 204 and ann.get("/games").status() == 401
+    } else {
+      expect reply.status() == 403 and ann.get("/games").status() == 200
+      expect no_password.has(body) or reply.text_at("error") == "bad_password"
+    }
   })
 }
 
