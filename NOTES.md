@@ -16,6 +16,7 @@ None.
 10. Nobody but its author changes a proposal. A refused correction changes nothing, and correcting never gives anyone more than two proposals in a meeting.
 11. My vote is accepted only for the version that I named.
 12. Neither the log nor a forecast shows anyone's private moves.
+13. A wrong password deletes nothing.
 
 ## Other rules
 - The facilitator doesn't farm or vote, and a member has one farm in a game.
@@ -24,6 +25,7 @@ None.
 - The facilitator is trusted with the invitations, though under other accounts she could take the empty farms, vote with them and read their water. She can't withdraw an invitation or remove a player, so a code that leaks stays good, and a player who stays away counts against every majority.
 - An invitation works once, at any point in the season. A farm whose player leaves, or deletes her account, can't be taken again. Its gate keeps her plan until the week ends, and her ballot isn't counted.
 - Deleting a facilitator's account deletes her games. A deleted account's games and seats go shortly afterward, but it stops counting in a meeting at once.
+- `DELETE /me` looks for its password only in the body's `password`. A null counts as none. An empty one is wrong, and so is one that isn't a string. After five wrong ones, a member gets one try every 30 seconds.
 - Each farm, and the facilitator, may make two proposals a meeting, and can't withdraw them. She may correct them as often as she likes while the meeting is open. A correction is refused for its time, and then for `unknown_proposal`, `not_your_proposal` or its rotation, in that order.
 - A rotation has at most 168 releases, 200 turns and 200 diversions, and a gate's plan at most 200 openings. A request's body is at most 64 KiB, or 128 KiB if it's a rotation, so that any draft fits.
 - A farmer may change her ballot until the meeting closes. Not voting counts as wanting no change. Every meeting announces its counts, however small it is. So a unanimous vote isn't secret, and with two players each can work out the other's ballot.

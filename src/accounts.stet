@@ -1,4 +1,5 @@
 // Signing up, logging in and leaving.
+import json
 import server/account
 import server/http { Anyone, NoLimit, Request, Response, SignedIn }
 import server/members
@@ -33,8 +34,17 @@ fn log_out(caller: SignedIn<Text>, request: Request) -> Response {
   members.log_out(request, caller, database)
 }
 
-// Ten minutes after logging in, a member has to send their password to do this.
-fn leave(caller: SignedIn<Text>, request: Request) -> Response {
+// For ten minutes after logging in, a member may leave out her password. The library checks none
+// during its grace period, so one that's sent gets no grace.
+fn leave(caller: SignedIn<Text>, request: Request, body: http.Body) -> Response {
   password = account.password_if_sent(request)
-  members.delete_account(request, caller, password, database, password_grace: 600s)
+  is_sent = password is not none or has_json_password(body.bytes)
+  password_grace = if is_sent { 0s } else { 600s }
+  members.delete_account(request, caller, password, database, password_grace)
+}
+
+// `password_if_sent` overlooks one that isn't a string, such as a number without its quotes.
+fn has_json_password(body: [u8]) -> Bool {
+  doc = json.parse(body) catch _ { return false }
+  doc.at("password").has_value()
 }
