@@ -1178,7 +1178,7 @@ test "correcting a proposal doesn't show whether anyone has voted for it" with s
   })
 }
 
-// Each is good at some point in a week, for somebody. Any of them may be sent with another's body.
+// Each is good at some point in a week, for somebody. Each is also sent with the others' bodies.
 const weekly_requests: [(Str, Str, Str)] = [
   ("PUT", "crop", `{"crop":"onions"}`),
   ("PUT", "weeks/1/ballot", `{"gauges":["Mill"]}`),
@@ -1189,25 +1189,23 @@ const weekly_requests: [(Str, Str, Str)] = [
   ("POST", "weeks/1/run", `{"until":9}`),
 ]
 
-data DrawnRequest { sender: u8, request: u8, other_body: u8?, key: u8? }
-type DrawnRequests = List<DrawnRequest> where it.size <= 20
-
-test "no request in a game is logged, whoever sends it and however it ends" (
-  in_meeting: DrawnRequests,
-  in_watering: DrawnRequests,
-) with scenarios {
+test "no request in a game is logged, whoever sends it and however it ends" with scenarios {
+  is_watering = each(false, true)
   with_server(() => {
-    table = new_table("fay", ["ann", "bo"])
-    senders = table.farmers + [table.facilitator, sign_up("cy"), anonymous()]
+    table = new_table("fay", ["ann"])
+    ann = table.farmers[0]
+    repeater = ann.with_header("idempotency-key", "k")
+    senders = [repeater, ann, table.facilitator, sign_up("bo"), anonymous()]
     wait(1m)  // The server has its own lines to write as it starts.
+
     since = checkpoint()
-    for at, drawn in in_meeting + in_watering {
-      if at == in_meeting.size { expect table.close_meeting(1).status() == 200 }
-      var sender = senders[drawn.sender % senders.size]
-      if drawn.key is some(key) { sender = sender.with_header("idempotency-key", "k{key % 3}") }
-      (method, path, _) = weekly_requests[drawn.request % weekly_requests.size]
-      (_, _, body) = weekly_requests[(drawn.other_body else drawn.request) % weekly_requests.size]
-      expect sender.call(method, "{table.game}/{path}", body).status() < 500
+    if is_watering { expect table.close_meeting(1).status() == 200 }
+    for sender in senders {
+      for (method, path, _) in weekly_requests {
+        for (_, _, body) in weekly_requests {
+          expect sender.call(method, "{table.game}/{path}", body).status() < 500
+        }
+      }
     }
 
     wait(1m)  // Some lines are saved up and written later.
