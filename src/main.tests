@@ -5,7 +5,7 @@ import server/access_test { Customer }
 import server/request_search
 import server/scenarios {
   BodyType, Reply, TestClient, anonymous, as_user, checkpoint, day, kill, power_loss,
-  set_disk_fault, start, wait,
+  set_disk_fault, start, stored_rows, wait,
 }
 import server/two_worlds
 import ./village { Farm, Setup }
@@ -668,6 +668,26 @@ test "a proposal that's put back has a new version, and its old votes" with scen
 
     expect refusal(table.vote(last_ditch, `{"proposal":1}`)) == "409 proposal_has_changed"
     expect table.vote(last_ditch, `{"proposal":1,"version":3}`).status() == 204
+    table.expect_adopts(draft, votes: 2)
+  })
+}
+
+test "a correction to the same rotation leaves the stored game just as it was" with scenarios {
+  with_server(() => {
+    table = table_of_three()
+    (headgate, mill, last_ditch) = (table.farmers[0], table.farmers[1], table.farmers[2])
+    draft = table.draft_at(12_500)
+    proposed = headgate.post("{table.week(1)}/proposals", draft)
+    expect table.vote(mill, `{"proposal":1}`).status() == 204
+
+    [before] = stored_rows("rooms") else panic("there's one game")
+    corrected = table.correct(headgate, 1, draft)
+    expect corrected.status() == 200 and corrected.int_at("version") == 1
+    expect corrected.body == proposed.body
+    expect stored_rows("rooms") == [before]
+
+    expect refusal(table.correct(mill, 1, draft)) == "403 not_your_proposal"
+    expect table.vote(last_ditch, `{"proposal":1}`).status() == 204
     table.expect_adopts(draft, votes: 2)
   })
 }
