@@ -40,6 +40,10 @@ pub type Game { pub readonly board: Board, canal: Canal, holdings: List<Holding>
     @board == old @board
   }
 
+  // **Only a farmer's own move changes the game unseen.** Anything else that left the board alone
+  // could be repeated in secret, to probe the holdings by how long replies take.
+  claim every method except [play] { @board != old @board or self == old self }
+
 pub Game is store.Row, Equal
 
 pub fn Game.new(village: Village) -> Game {
