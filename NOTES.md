@@ -13,7 +13,7 @@ None.
 7. A move that the service has accepted is never lost, and no hour is run twice.
 8. While a fork is diverted, no water enters a branch that isn't named.
 9. Under a drafted rotation, week after week with turns kept, no farm gets water from another's slot.
-10. Nobody but its author changes a proposal. A refused correction changes nothing, and correcting never gives anyone more than two proposals in a meeting.
+10. Nobody but its author changes a proposal. A refused correction changes nothing, nor does one to the rotation that the proposal already has, and correcting never gives anyone more than two proposals in a meeting.
 11. My vote is accepted only for the version that I named.
 12. Neither the log nor a forecast shows anyone's private moves.
 13. A wrong password deletes nothing.

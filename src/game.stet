@@ -187,7 +187,9 @@ pub fn Game.correct(
   }
 
   replaced = @board.correct(week, author, number, rotation)
-  for edit holding in @holdings { holding.note_correction(number, replaced) }
+  if replaced != rotation {
+    for edit holding in @holdings { holding.note_correction(number, replaced) }
+  }
 
   @board.proposal(number)
 }

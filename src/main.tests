@@ -4,8 +4,8 @@ import tasks
 import server/access_test { Customer }
 import server/request_search
 import server/scenarios {
-  BodyType, Reply, TestClient, anonymous, as_user, checkpoint, day, kill, power_loss,
-  set_disk_fault, start, stored_rows, wait,
+  BodyType, Reply, TestClient, anonymous, as_user, checkpoint, count_writes_containing, day, kill,
+  power_loss, set_disk_fault, start, stored_rows, wait,
 }
 import server/two_worlds
 import ./village { Farm, Setup }
@@ -681,10 +681,12 @@ test "a correction to the same rotation leaves the stored game just as it was" w
     expect table.vote(mill, `{"proposal":1}`).status() == 204
 
     [before] = stored_rows("rooms") else panic("there's one game")
+    writes = count_writes_containing("Dryford")
     corrected = table.correct(headgate, 1, draft)
     expect corrected.status() == 200 and corrected.int_at("version") == 1
     expect corrected.body == proposed.body
     expect stored_rows("rooms") == [before]
+    expect count_writes_containing("Dryford") == writes > 0
 
     expect refusal(table.correct(mill, 1, draft)) == "403 not_your_proposal"
     expect table.vote(last_ditch, `{"proposal":1}`).status() == 204

@@ -5,6 +5,7 @@ import server/verbs { Verbs }
 import ./draft { Draft, Plan }
 import ./forecast { Forecast }
 import ./meeting { Ballot }
+import ./refusal { Refusal }
 import ./rooms
 import ./rotation { Hour, Rotation }
 import ./views { WeekReport }
@@ -52,12 +53,13 @@ fn correct(
   number: Int,
   rotation: Rotation,
 ) -> Response {
-  rooms.change(
-    request,
-    caller,
-    id,
-    (room, tx) => http.json_of(200, room.correct(tx.user_id, week, number, rotation)),
-  )
+  rooms.write(request, caller, (state, tx) => {
+    found = state.rooms.get(id) else fail Refusal.not_found
+    var room = found
+    proposal = room.correct(tx.user_id, week, number, rotation)
+    if room != found { state.rooms.put(id, room) }  // The store would write even an equal game.
+    http.json_of(200, proposal)
+  })
 }
 
 fn vote(
