@@ -65,7 +65,10 @@ def hold_meeting(game, week, rotation, facilitator, farmers, pool):
         author = next(who for who, it in zip(authors, made) if it["number"] == 50)
         call(author, "PUT", f"{path}/proposals/50", {**rotation, "turns": rotation["turns"][1:]})
         voted_for = call(farmers[0], "GET", f"{game}/farm")["outdated_vote"]
-        assert call(author, "PUT", f"{path}/proposals/50", rotation)["rotation"] == voted_for
+        for _ in range(2):  # The second time changes nothing.
+            put_back = call(author, "PUT", f"{path}/proposals/50", rotation)
+            assert put_back["rotation"] == voted_for and put_back["version"] == 3
+        call(farmers[0], "PUT", f"{path}/ballot", {**ballot, "version": 3})
     meeting = call(facilitator, "POST", f"{path}/close", {})["meeting"]
     assert meeting.get("adopted") == (50 if week in (1, WEEKS) else None)
 
@@ -103,6 +106,7 @@ def play_with_diversions(facilitator, farmers, pool):
         assert report["rotation"] == rotation and len(report["findings"]) == FARMS
         assert not any(it["is_turn_broken"] for it in report["findings"])
     assert tried["spilled_liters"] == 0 and all(it["liters"] for it in tried["farms"][:4])
+    assert any(it["from_last_week_liters"] for it in tried["farms"])
 
 
 server = start()
