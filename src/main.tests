@@ -10,7 +10,16 @@ import server/scenarios {
 import server/two_worlds
 import ./village { Farm, Setup }
 
-fn with_server(scenario: fn()) { scenarios.run(main, scenario) }
+pub fn with_server(scene: fn()) { scenarios.run(main, scene) }
+
+// A few small games pass this server's limit on one change, as 80 of the largest pass the real one.
+// Don't restart it, since a scene only gives new providers to a function named `main`.
+pub fn with_small_changes(scene: fn()) { scenarios.run(serve_small_changes, scene) }
+
+fn serve_small_changes() -> u8 {
+  serve(saved_state.Options { max_change_bytes: 2_500 }) catch _ { return 1 }
+  0
+}
 
 fn sign_up(name: Str) -> TestClient {
   as_user(name).with_login(anonymous().post("/join", "name={name}&password={name}+password", :form))
@@ -89,59 +98,6 @@ test "a farm that its player has left can't be taken over" with scenarios {
     expect not table.facilitator.get(table.game).contains(`"has_player":true`)
     expect table.facilitator.get("{table.game}/invitations").int_at("invitations.size") == 4
   })
-}
-
-// A few small games pass this limit, as 80 of the largest pass the real one. Don't restart this
-// server, since a scene only gives new providers to a function named `main`.
-fn serve_small_changes() -> u8 {
-  serve(saved_state.Options { max_change_bytes: 2_500 }) catch _ { return 1 }
-  0
-}
-
-test "a deleted account leaves more games than one change can save" with scenarios {
-  scenarios.run(serve_small_changes, () => {
-    (fay, ann) = (sign_up("fay"), sign_up("ann"))
-    paths = List.filled_by(20, _ => seat_table(fay, [ann]).game)
-    expect ann.delete("/me").status() == 204
-    wait(1m)
-    for game in paths {
-      expect fay.get(game).json_at("farms.0.has_player") == "false"
-    }
-  })
-}
-
-type Role = facilitator | farmer | outsider
-type Roles = List<Role> where it.size <= 12
-
-// Ann has each of these roles in one game, and deletes her account.
-fn expect_own_part_ends(roles: Roles, after_deleting: fn()) {
-  (fay, ann, bo) = (sign_up("fay"), sign_up("ann"), sign_up("bo"))
-  tables = roles.map(role => match role {
-    :facilitator => seat_table(ann, [bo])
-    :farmer => seat_table(fay, [bo, ann])
-    :outsider => seat_table(fay, [bo])
-  })
-
-  expect ann.delete("/me").status() == 204
-  after_deleting()
-  wait(1m)
-  for at, role in roles {
-    seen = bo.get(tables[at].game)
-    if role is :facilitator {
-      expect seen.status() == 404
-    } else {
-      expect seen.text_at("your_farm") == "Headgate"
-      expect seen.json_at("farms.1.has_player") == "false"
-    }
-  }
-}
-
-test "a deleted account ends its own part in any number of games" (roles: Roles) with scenarios {
-  scenarios.run(serve_small_changes, () => expect_own_part_ends(roles, () => {}))
-}
-
-test "a power cut doesn't leave a deleted account in its games" (roles: Roles) with scenarios {
-  with_server(() => expect_own_part_ends(roles, cut_power))
 }
 
 test "only the facilitator deletes a game, and its invitations go with it" with scenarios {
@@ -1249,61 +1205,6 @@ test "a move that can't be saved is logged as an error, with no member or game" 
     expect since.was_logged("the disk is full") and since.was_logged("507")
     for id in [joined.text_at("id"), table.game.trim_prefix("/games/")] {
       expect not since.was_logged(id)
-    }
-  })
-}
-
-test "an old session needs the password to delete the account" with scenarios {
-  with_server(() => {
-    ann = sign_up("ann")
-    wait(day)
-    expect ann.delete("/me").status() == 403
-    expect ann.call("DELETE", "/me", `{"password":"ann password"}`).status() == 204
-  })
-}
-
-test "a wrong password deletes nothing, even just after logging in" with scenarios {
-  with_server(() => {
-    table = table_of_three()
-    (fay, mill) = (table.facilitator, table.farmers[1])
-    refused = fay.call("DELETE", "/me", `{"password":"not her password"}`)
-    expect refused.status() == 403 and refused.text_at("error") == "bad_password"
-    wait(1m)
-    for person in [fay, mill] { expect person.get(table.game).status() == 200 }
-
-    expect fay.call("DELETE", "/me", `{"password":"fay password"}`).status() == 204
-    expect mill.delete("/me").status() == 204
-  })
-}
-
-const no_password: [Str] = ["", "\{}", `{"password":null}`]
-const right_password: [Str] = ["password=ann+password", `{"password":"ann password"}`]
-
-const wrong_password: [Str] = [
-  "password=bo+password",
-  "password=",
-  `{"password":"Ann password"}`,
-  `{"password":""}`,
-  `{"password":12345678}`,
-  `{"password":false}`,
-  `{"password":["ann password"]}`,
-  `{"password":{}}`,
-]
-
-test "only the right password deletes an account, or none just after a login" with scenarios {
-  (body, age) = (each(no_password + right_password + wrong_password), each(0s, 599s, 601s))
-
-  // `curl -d` calls its body a form, even if it's JSON.
-  body_type: BodyType = if body.starts_with("\{") { each(BodyType.json, :form) } else { :form }
-  with_server(() => {
-    ann = sign_up("ann")
-    wait(age)
-    reply = ann.call("DELETE", "/me", body, body_type)
-    if right_password.has(body) or (no_password.has(body) and age < 10m) {
-      expect reply.status() == 204 and ann.get("/games").status() == 401
-    } else {
-      expect reply.status() == 403 and ann.get("/games").status() == 200
-      expect no_password.has(body) or reply.text_at("error") == "bad_password"
     }
   })
 }
