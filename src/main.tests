@@ -50,67 +50,6 @@ fn Table.next_code(self) -> Text {
   @facilitator.get("{@game}/invitations").text_at("invitations.0.code")
 }
 
-test "a game is created once for each idempotency key, even across a crash" with scenarios {
-  with_server(() => {
-    fay = sign_up("fay").with_header("idempotency-key", "k")
-    created = fay.post("/games", `{"name":"Dryford"}`)
-    expect created.status() == 201 and created.int_at("farms.size") == 6
-
-    kill()
-    start([])
-    expect fay.post("/games", `{"name":"Dryford"}`).text_at("id") == created.text_at("id")
-  })
-}
-
-test "a village that makes no sense is refused" with scenarios {
-  with_server(() => {
-    fay = sign_up("fay")
-    loop_in_canal = `{"name":"x","farms":[{"name":"a","below":"b"},{"name":"b","below":"a"}]}`
-    expect fay.post("/games", loop_in_canal).text_at("error") == "unknown_neighbor"
-    expect fay.post("/games", `{"name":"x","weeks":17}`).status() == 400
-    expect anonymous().post("/games", `{"name":"x"}`).status() == 401
-  })
-}
-
-test "an invitation seats one player on its farm" with scenarios {
-  with_server(() => {
-    table = new_table("fay", ["ann"])
-    (ann, bo, cy) = (table.farmers[0], sign_up("bo"), sign_up("cy"))
-    expect ann.get("/games").text_at("games.0.your_farm") == "Headgate"
-    expect ann.get("{table.game}/invitations").status() == 403
-    expect bo.get(table.game).status() == 404 and bo.get("/games").int_at("games.size") == 0
-
-    body = acceptance(table.next_code())
-    expect ann.post("/seats", body).text_at("error") == "already_in_game"
-    expect table.facilitator.post("/seats", body).text_at("error") == "already_in_game"
-    statuses = simulate(only: [], () => tasks.map([bo, cy], it => it.post("/seats", body).status()))
-    expect statuses.sorted() == [201, 404]
-  })
-}
-
-test "a farm that its player has left can't be taken over" with scenarios {
-  with_server(() => {
-    table = new_table("fay", ["ann", "bo"])
-    expect table.farmers[0].delete("{table.game}/seat").status() == 204
-    expect table.farmers[0].get(table.game).status() == 404
-    expect table.farmers[1].delete("/me").status() == 204
-    wait(1h)
-    expect not table.facilitator.get(table.game).contains(`"has_player":true`)
-    expect table.facilitator.get("{table.game}/invitations").int_at("invitations.size") == 4
-  })
-}
-
-test "only the facilitator deletes a game, and its invitations go with it" with scenarios {
-  with_server(() => {
-    table = new_table("fay", ["ann"])
-    code = table.next_code()
-    expect table.farmers[0].delete(table.game).status() == 403
-    expect table.facilitator.delete(table.game).status() == 204
-    expect table.farmers[0].get(table.game).status() == 404
-    expect sign_up("bo").post("/seats", acceptance(code)).status() == 404
-  })
-}
-
 fn Table.week(self, number: Int) -> Text { "{@game}/weeks/{number}" }
 
 fn Table.close_meeting(self, week: Int) -> Reply { @facilitator.post("{@week(week)}/close", "") }
@@ -853,34 +792,6 @@ test "whatever fails, a gate's plan that was accepted sets the hours that follow
 }
 
 const always_open: Str = `{"open":[{"from":0,"to":168}]}`
-
-test "a farmer plants, waters, clears silt and sees her harvest" with scenarios {
-  with_server(() => {
-    table = new_table("fay", ["ann", "bo"], `{"name":"Dryford","weeks":1}`)
-    (ann, bo, farm) = (table.farmers[0], table.farmers[1], "{table.game}/farm")
-    expect ann.put("{table.game}/crop", `{"crop":"onions"}`).status() == 204
-    expect ann.put("{table.game}/crop", `{"crop":"kelp"}`).status() == 400
-    expect bo.put("{table.week(1)}/ballot", `{"gauges":["Fork"]}`).status() == 204
-    expect ann.put("{table.week(1)}/ballot", `{"gauges":["Fork"]}`).status() == 204
-    expect table.close_meeting(1).status() == 200
-
-    expect ann.put("{table.week(1)}/gate", `{"open":[{"from":9,"to":3}]}`).status() == 400
-    expect ann.put("{table.week(1)}/gate", always_open).status() == 204
-    expect bo.post("{table.week(1)}/clearing", `{"reach":"Fork"}`).status() == 204
-    expect bo.post("{table.week(1)}/clearing", `{"reach":"Mill"}`).text_at("error") == "has_worked"
-    expect table.run(1).json_at("findings.0.farms") == `["Headgate"]`
-    expect bo.get(table.week(1)).json_at("findings.0.is_turn_broken") == "true"
-
-    kill()
-    start([])
-    expect ann.get(farm).text_at("crop") == "onions"
-      and ann.get(farm).int_at("harvest.kg") == 10_000
-    expect bo.get(farm).int_at("received_liters") == 0 and bo.get(farm).int_at("silt") == 0
-    expect bo.get(farm).int_at("harvest.lost_wages") == 20
-    expect table.facilitator.get(farm).status() == 403
-    expect ann.put("{table.week(1)}/gate", always_open).text_at("error") == "season_is_over"
-  })
-}
 
 // Plays a short season with every kind of move, and returns all that was sent to anyone.
 fn transcript(after_each_move: fn()) -> List<Text> {

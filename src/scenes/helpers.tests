@@ -31,6 +31,10 @@ pub data Table { game: Text, facilitator: TestClient, farmers: Map<Text, TestCli
 // Last Ditch.
 pub const usual_setup: Str = `{"name":"Dryford"}`
 
+pub fn season_of(weeks: Int) -> Text {
+  json.object().put("name", "Dryford").put("weeks", weeks).finish()
+}
+
 pub const head_to_tail: [Str] = ["Headgate", "Mill", "Last Ditch"]
 
 // Fay's game, with a new member at each of these farms.
@@ -64,4 +68,38 @@ pub fn Table.invitation(self, farm: Str) -> Text {
 
 pub fn take_seat(member: TestClient, code: Str) -> Reply {
   member.post("/seats", json.object().put("code", code).finish())
+}
+
+pub fn Table.leave(self, farmer: TestClient) -> Reply { farmer.delete("{@game}/seat") }
+
+pub fn Table.week(self, number: Int) -> Text { "{@game}/weeks/{number}" }
+
+// The facilitator's two moves.
+pub fn Table.close_meeting(self, week: Int) -> Reply {
+  @facilitator.post("{@week(week)}/close", "")
+}
+
+pub fn Table.run(self, week: Int, until: Int = 168) -> Reply {
+  @facilitator.post("{@week(week)}/run", json.object().put("until", until).finish())
+}
+
+// What a farmer sees and does in private.
+pub fn Table.farm_of(self, farmer: TestClient) -> Reply { farmer.get("{@game}/farm") }
+
+pub fn Table.plant(self, farmer: TestClient, crop: Str) -> Reply {
+  farmer.put("{@game}/crop", json.object().put("crop", crop).finish())
+}
+
+pub fn Table.vote(self, farmer: TestClient, ballot: Str, week: Int = 1) -> Reply {
+  farmer.put("{@week(week)}/ballot", ballot)
+}
+
+pub fn Table.set_gate(self, farmer: TestClient, plan: Str, week: Int = 1) -> Reply {
+  farmer.put("{@week(week)}/gate", plan)
+}
+
+pub const always_open: Str = `{"open":[{"from":0,"to":168}]}`
+
+pub fn Table.clear_silt(self, farmer: TestClient, reach: Str, week: Int = 1) -> Reply {
+  farmer.post("{@week(week)}/clearing", json.object().put("reach", reach).finish())
 }
