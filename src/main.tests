@@ -109,49 +109,6 @@ fn diverting(toward: Str, from: Int = 0, to: Int = 1, copies: Size = 1) -> Text 
   )
 }
 
-test "diversions are proposed, adopted and kept with their rotation" with scenarios {
-  with_server(() => {
-    table = new_table("fay", ["ann"])
-    (ann, proposals) = (table.farmers[0], "{table.week(1)}/proposals")
-    expect ann.get(table.game).json_at("rotation.diversions") == "[]"
-    expect ann.post(proposals, all_to_the_mill).json_at("rotation.diversions") == "[]"
-
-    rotation = diverting("Acacia", 5, 9)
-    expect ann.post(proposals, rotation).json_at("rotation") == rotation
-    expect ann.put("{table.week(1)}/ballot", `{"proposal":2}`).status() == 204
-    expect table.close_meeting(1).json_at("rotation") == rotation
-    expect table.run(1).status() == 200
-
-    cut_power()
-    expect table.close_meeting(2).json_at("rotation") == rotation
-    expect ann.get(table.game).json_at("rotation") == rotation
-  })
-}
-
-test "a diversion has to name a branch, in a span of the week" with scenarios {
-  with_server(() => {
-    table = new_table("fay", [])
-    fay = table.facilitator
-    (path, success) = each(("{table.week(1)}/proposals", 201), ("{table.game}/forecast", 200))
-    for (farm, error) in [
-      ("Sandy End", "not_a_branch"),
-      ("Fork", "not_a_branch"),
-      ("Headgate", "not_a_branch"),
-      ("Nowhere", "unknown_farm"),
-    ] {
-      refused = fay.post(path, diverting(farm))
-      expect refused.status() == 400 and refused.text_at("error") == error
-    }
-
-    for (from, to) in [(3, 3), (4, 3), (-1, 3), (0, 169)] {
-      expect fay.post(path, diverting("Mill", from, to)).status() == 400
-    }
-
-    expect fay.post(path, diverting("Mill", copies: 201)).status() == 400
-    expect fay.post(path, diverting("Mill", 0, 168, copies: 200)).status() == success
-  })
-}
-
 test "the ballot of a farmer who has just deleted her account buys no gauge" with scenarios {
   with_server(() => {
     table = new_table("fay", ["ann"])
@@ -351,112 +308,7 @@ fn after_a_slip() -> Table {
   table
 }
 
-fn totals_of(forecasts: Reply, proposal: Int) -> (Int, Int) {
-  at = "proposals.{proposal - 1}"
-  (forecasts.int_at("{at}.released_liters"), forecasts.int_at("{at}.delivered_liters"))
-}
-
-test "a correction shows at once, outlasts a kill, and is adopted as corrected" with scenarios {
-  with_server(() => {
-    table = after_a_slip()
-    (headgate, mill, last_ditch) = (table.farmers[0], table.farmers[1], table.farmers[2])
-    (forecasts, meant) = ("{table.game}/forecast", table.draft_at(12_500))
-    second = headgate.get(table.game).json_at("proposals.1")
-    expect totals_of(headgate.get(forecasts), 1) == (210_000, 99_729)
-
-    corrected = table.correct(mill, 1, meant)
-    expect corrected.status() == 200 and corrected.int_at("number") == 1
-    expect corrected.text_at("author") == "Mill" and corrected.json_at("rotation") == meant
-    expect headgate.get(table.game).json_at("proposals") == "[{corrected.body},{second}]"
-    expect totals_of(headgate.get(forecasts), 1) == (2_100_000, 1_720_694)
-    expect totals_of(headgate.get(forecasts), 2) == (2_016_000, 1_648_512)
-
-    kill()
-    start([])
-    expect headgate.get(table.game).json_at("proposals.0.rotation") == meant
-
-    for voter in [mill, last_ditch] {
-      expect table.vote(voter, `{"proposal":1,"version":2}`).status() == 204
-    }
-
-    closed = table.close_meeting(1)
-    expect closed.int_at("meeting.adopted") == 1 and closed.json_at("rotation") == meant
-    expect closed.int_at("meeting.proposal_votes.0.votes") == 2
-    expect table.run(1).int_at("released_liters") == 2_100_000
-  })
-}
-
-test "a correction isn't one of an author's two proposals" with scenarios {
-  with_server(() => {
-    table = after_a_slip()
-    (mill, proposals) = (table.farmers[1], "{table.week(1)}/proposals")
-    for flow in [125, 125_000, 12_500] {
-      expect table.correct(mill, 1, table.draft_at(flow)).status() == 200
-    }
-
-    expect mill.post(proposals, all_to_the_mill).int_at("number") == 3
-    for number in [1, 3] {
-      expect table.correct(mill, number, table.draft_at(11_000)).status() == 200
-    }
-
-    refused = mill.post(proposals, all_to_the_mill)
-    expect refused.status() == 409 and refused.text_at("error") == "too_many_proposals"
-  })
-}
-
 fn refusal(reply: Reply) -> Text { "{reply.status()} {reply.text_at("error")}" }
-
-test "only its author corrects a proposal, and only with a good rotation" with scenarios {
-  with_server(() => {
-    table = after_a_slip()
-    (fay, headgate, mill) = (table.facilitator, table.farmers[0], table.farmers[1])
-    (before, meant) = (headgate.get(table.game).body, table.draft_at(12_500))
-    for (person, number) in [(headgate, 1), (fay, 1), (mill, 2)] {
-      expect refusal(table.correct(person, number, meant)) == "403 not_your_proposal"
-    }
-
-    outsider = sign_up("di")
-    for number in [1, 2, 9] {
-      expect table.correct(outsider, number, meant).status() == 404
-    }
-
-    for number in [9, 3, 0, -1] {
-      expect refusal(table.correct(mill, number, meant)) == "400 unknown_proposal"
-    }
-
-    expect refusal(table.correct(mill, 1, diverting("Sandy End"))) == "400 not_a_branch"
-    expect refusal(table.correct(mill, 1, all_to_the_mill.replace("Mill", "Nowhere")))
-      == "400 unknown_farm"
-    expect table.correct(mill, 1, diverting("Mill", copies: 201)).status() == 400
-    expect table.correct(mill, 1, meant + " ".repeat(128 << 10)).status() == 413
-    expect headgate.get(table.game).body == before
-
-    // Once she has left, she's an outsider too, and her proposal stays as it is.
-    expect mill.delete("{table.game}/seat").status() == 204
-    for number in [1, 2] { expect table.correct(mill, number, meant).status() == 404 }
-
-    expect table.correct(fay, 2, meant).status() == 200
-    expect headgate.get(table.game).json_at("proposals.0.rotation") == table.draft_at(1_250)
-  })
-}
-
-test "a correction has to come while its meeting is open" with scenarios {
-  with_server(() => {
-    table = after_a_slip()
-    (mill, meant) = (table.farmers[1], table.draft_at(12_500))
-    expect refusal(table.correct(mill, 1, meant, week: 2)) == "409 wrong_week"
-    expect table.close_meeting(1).status() == 200
-    expect refusal(table.correct(mill, 1, meant)) == "409 meeting_is_closed"
-    expect table.run(1).status() == 200
-    expect refusal(table.correct(mill, 1, meant, week: 2)) == "400 unknown_proposal"
-
-    for week in 2..=8 {
-      expect table.close_meeting(week).status() == 200 and table.run(week).status() == 200
-    }
-
-    expect refusal(table.correct(mill, 1, meant, week: 8)) == "409 season_is_over"
-  })
-}
 
 test "votes from before a correction count only if they're cast again" with scenarios {
   votes_again = each(false, true)
@@ -563,28 +415,6 @@ test "a proposal that's put back has a new version, and its old votes" with scen
 
     expect refusal(table.vote(last_ditch, `{"proposal":1}`)) == "409 proposal_has_changed"
     expect table.vote(last_ditch, `{"proposal":1,"version":3}`).status() == 204
-    table.expect_adopts(draft, votes: 2)
-  })
-}
-
-test "a correction to the same rotation leaves the stored game just as it was" with scenarios {
-  with_server(() => {
-    table = table_of_three()
-    (headgate, mill, last_ditch) = (table.farmers[0], table.farmers[1], table.farmers[2])
-    draft = table.draft_at(12_500)
-    proposed = headgate.post("{table.week(1)}/proposals", draft)
-    expect table.vote(mill, `{"proposal":1}`).status() == 204
-
-    [before] = stored_rows("rooms") else panic("there's one game")
-    writes = count_writes_containing("Dryford")
-    corrected = table.correct(headgate, 1, draft)
-    expect corrected.status() == 200 and corrected.int_at("version") == 1
-    expect corrected.body == proposed.body
-    expect stored_rows("rooms") == [before]
-    expect count_writes_containing("Dryford") == writes > 0
-
-    expect refusal(table.correct(mill, 1, draft)) == "403 not_your_proposal"
-    expect table.vote(last_ditch, `{"proposal":1}`).status() == 204
     table.expect_adopts(draft, votes: 2)
   })
 }

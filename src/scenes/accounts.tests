@@ -1,7 +1,7 @@
 // Logging in and out, and deleting an account.
 import server/scenarios { BodyType, day, wait }
 import ../main { with_server, with_small_changes }
-import ./helpers { create_game, cut_power, head_to_tail, new_table, refusal, sign_up }
+import ./helpers { create_game, cut_power, three_farms, new_table, refusal, sign_up }
 
 with scenarios
 
@@ -16,7 +16,7 @@ test "an old session needs the password to delete the account" {
 
 test "a wrong password deletes nothing, even just after logging in" {
   with_server(() => {
-    table = new_table(head_to_tail)
+    table = new_table(three_farms)
     (fay, mill) = (table.facilitator, table.farmers["Mill"])
     expect refusal(fay.call("DELETE", "/me", `{"password":"not her password"}`))
       == "403 bad_password"

@@ -35,7 +35,7 @@ pub fn season_of(weeks: Int) -> Text {
   json.object().put("name", "Dryford").put("weeks", weeks).finish()
 }
 
-pub const head_to_tail: [Str] = ["Headgate", "Mill", "Last Ditch"]
+pub const three_farms: [Str] = ["Headgate", "Mill", "Last Ditch"]
 
 // Fay's game, with a new member at each of these farms.
 pub fn new_table(farms: [Str], setup: Str = usual_setup) -> Table {
@@ -83,6 +83,25 @@ pub fn Table.run(self, week: Int, until: Int = 168) -> Reply {
   @facilitator.post("{@week(week)}/run", json.object().put("until", until).finish())
 }
 
+// What anyone at the table may do with a rotation.
+pub fn Table.propose(self, person: TestClient, rotation: Str, week: Int = 1) -> Reply {
+  person.post("{@week(week)}/proposals", rotation)
+}
+
+pub fn Table.correct(self, person: TestClient, number: Int, rotation: Str, week: Int = 1) -> Reply {
+  person.put("{@week(week)}/proposals/{number}", rotation)
+}
+
+pub fn Table.forecasts(self, person: TestClient) -> Reply { person.get("{@game}/forecast") }
+
+pub fn Table.try_rotation(self, person: TestClient, rotation: Str) -> Reply {
+  person.post("{@game}/forecast", rotation)
+}
+
+pub fn Table.draft(self, person: TestClient, plan: Str) -> Reply {
+  person.post("{@game}/draft", plan)
+}
+
 // What a farmer sees and does in private.
 pub fn Table.farm_of(self, farmer: TestClient) -> Reply { farmer.get("{@game}/farm") }
 
@@ -102,4 +121,54 @@ pub const always_open: Str = `{"open":[{"from":0,"to":168}]}`
 
 pub fn Table.clear_silt(self, farmer: TestClient, reach: Str, week: Int = 1) -> Reply {
   farmer.post("{@week(week)}/clearing", json.object().put("reach", reach).finish())
+}
+
+// Closes the first meeting, which has to adopt its first proposal with this rotation.
+pub fn Table.expect_adopts(self, rotation: Str, votes: Int) {
+  closed = @close_meeting(1)
+  expect closed.int_at("meeting.adopted") == 1 and closed.json_at("rotation") == rotation
+  expect closed.int_at("meeting.proposal_votes.0.votes") == votes
+}
+
+// Rotations, and plans to draft them from.
+pub const all_to_the_mill: Str = """
+  \{"releases":[\{"from":0,"to":10,"liters_per_hour":20000}],"turns":[\{"farm":"Mill","from":8,"to":18}]}
+  """
+
+// A rotation with nothing but the same diversion, `copies` times.
+pub fn diverting(toward: Str, from: Int = 0, to: Int = 1, copies: Size = 1) -> Text {
+  diversion = json.object().put("toward", toward).put("from", from).put("to", to).finish()
+  `{"releases":[],"turns":[],"diversions":[LIST]}`.replace(
+    "LIST",
+    List.filled(copies, diversion).join(","),
+  )
+}
+
+pub fn plan_of(slots: [(Str, Int)], liters_per_hour: Int = 12_500) -> Text {
+  order = slots.map(((farm, hours)) => json.object().put("farm", farm).put("hours", hours).finish())
+  "\{\"liters_per_hour\":{liters_per_hour},\"order\":[{order.join(",")}]}"
+}
+
+pub const head_first: [Str] = ["Headgate", "Fork", "Mill", "Sandy End", "Acacia", "Last Ditch"]
+pub const tail_first: [Str] = ["Last Ditch", "Headgate", "Fork", "Mill", "Sandy End", "Acacia"]
+
+// The usual village's farms share the week equally, in this order.
+pub fn equal_slots(order: [Str], liters_per_hour: Int = 12_500) -> Text {
+  plan_of(order.map(name => (name, 28)), liters_per_hour)
+}
+
+// The rotation that's drafted from those slots.
+pub fn Table.drafted_at(self, liters_per_hour: Int, order: [Str] = head_first) -> Text {
+  @draft(@facilitator, equal_slots(order, liters_per_hour)).json_at("rotation")
+}
+
+// Mill's proposal 1 releases 1,250 liters an hour, where she meant 12,500. The facilitator's
+// proposal 2 releases 12,000.
+pub fn table_with_mistyped_proposal() -> Table {
+  table = new_table(three_farms)
+  for (author, flow) in [(table.farmers["Mill"], 1_250), (table.facilitator, 12_000)] {
+    expect table.propose(author, table.drafted_at(flow)).status() == 201
+  }
+
+  table
 }
