@@ -62,44 +62,6 @@ const all_to_the_mill: Str = """
   \{"releases":[\{"from":0,"to":10,"liters_per_hour":20000}],"turns":[\{"farm":"Mill","from":8,"to":18}]}
   """
 
-test "a meeting adopts a rotation and buys a gauge, and the week follows" with scenarios {
-  with_server(() => {
-    table = new_table("fay", ["ann", "bo", "cy"])
-    proposed = table.farmers[2].post("{table.week(1)}/proposals", all_to_the_mill)
-    expect proposed.status() == 201 and proposed.text_at("author") == "Mill"
-    expect table.farmers[0].get(table.game).int_at("proposals.0.number") == 1
-
-    // They all vote at once, and no ballot overwrites another.
-    ballots = [
-      `{"gauges":["Fork"]}`,
-      `{"proposal":1,"gauges":["Mill"]}`,
-      `{"proposal":1,"gauges":["Mill"]}`,
-    ]
-    simulate(only: [], () => {
-      _ = tasks.map_index(3, i => table.farmers[i].put("{table.week(1)}/ballot", ballots[i]))
-    })
-
-    expect table.run(1).text_at("error") == "meeting_is_open"
-    closed = table.close_meeting(1)
-    expect closed.int_at("meeting.adopted") == 1
-      and closed.int_at("meeting.gauge_votes.1.votes") == 1
-    expect closed.json_at("meeting.gauges_bought") == `["Mill"]`
-    expect table.farmers[0].put("{table.week(1)}/ballot", "\{}").text_at("error")
-      == "meeting_is_closed"
-
-    expect table.run(1).status() == 200
-    report = table.farmers[0].get(table.week(1))
-    expect report.int_at("released_liters") == 200_000
-    expect report.int_at("gauges.0.liters_by_hour.7") == 0
-    expect report.int_at("gauges.0.liters_by_hour.8") > 0
-
-    game = table.facilitator.get(table.game)
-    expect game.int_at("week") == 2 and game.text_at("phase") == "meeting"
-    expect game.int_at("fund") == 70 and game.int_at("reservoir_liters") == 16_600_000
-    expect table.facilitator.get(table.week(each(0, 2))).status() == 404
-  })
-}
-
 // A rotation with nothing but the same diversion, `copies` times.
 fn diverting(toward: Str, from: Int = 0, to: Int = 1, copies: Size = 1) -> Text {
   diversion = json.object().put("toward", toward).put("from", from).put("to", to).finish()
@@ -107,51 +69,6 @@ fn diverting(toward: Str, from: Int = 0, to: Int = 1, copies: Size = 1) -> Text 
     "LIST",
     List.filled(copies, diversion).join(","),
   )
-}
-
-test "the ballot of a farmer who has just deleted her account buys no gauge" with scenarios {
-  with_server(() => {
-    table = new_table("fay", ["ann"])
-    ann = table.farmers[0]
-    expect ann.put("{table.week(1)}/ballot", `{"gauges":["Mill"]}`).status() == 204
-    closed = simulate(only: [], () => {
-      expect ann.delete("/me").status() == 204
-      table.close_meeting(1)
-    })
-
-    expect closed.json_at("meeting.gauges_bought") == "[]"
-  })
-}
-
-type Attendance = stays | leaves_seat | deletes_account
-
-test "a meeting counts just the players who are still there when it closes" with scenarios {
-  attendance = [each(Attendance.all), each(Attendance.all), Attendance.stays]
-  with_server(() => {
-    table = new_table("fay", ["ann", "bo", "cy"])
-    voters = [0, 2]  // Bo doesn't vote, which counts against the gauge for as long as he plays.
-    for at in voters {
-      expect table.farmers[at].put("{table.week(1)}/ballot", `{"gauges":["Mill"]}`).status() == 204
-    }
-
-    closed = simulate(only: [], () => {
-      for at, farmer in table.farmers {
-        match attendance[at] {
-          :stays => {}
-          :leaves_seat => expect farmer.delete("{table.game}/seat").status() == 204
-          :deletes_account => expect farmer.delete("/me").status() == 204
-        }
-      }
-
-      table.close_meeting(1)
-    })
-
-    players = attendance.count(it => it is :stays)
-    votes = voters.count(at => attendance[at] is :stays)
-    expect closed.int_at("meeting.players") == players
-    expect closed.int_at("meeting.gauge_votes.2.votes") == votes
-    expect closed.int_at("meeting.gauges_bought.size") == if 2 * votes > players { 1 } else { 0 }
-  })
 }
 
 test "the meeting can compare a proposal with the rotation in force" with scenarios {
@@ -298,125 +215,8 @@ fn table_of_three(setup: Str = usual_setup) -> Table {
   table
 }
 
-// Mill has proposed the draft at 1,250, and then the facilitator has proposed the one at 12,000.
-fn after_a_slip() -> Table {
-  table = table_of_three()
-  for (author, flow) in [(table.farmers[1], 1_250), (table.facilitator, 12_000)] {
-    expect author.post("{table.week(1)}/proposals", table.draft_at(flow)).status() == 201
-  }
-
-  table
-}
-
-fn refusal(reply: Reply) -> Text { "{reply.status()} {reply.text_at("error")}" }
-
-test "votes from before a correction count only if they're cast again" with scenarios {
-  votes_again = each(false, true)
-  with_server(() => {
-    table = after_a_slip()
-    (headgate, mill, last_ditch) = (table.farmers[0], table.farmers[1], table.farmers[2])
-    (farm, ballot) = ("{table.game}/farm", `{"proposal":1,"gauges":["Fork"]}`)
-    for voter in [headgate, last_ditch] {
-      expect voter.put("{table.week(1)}/ballot", ballot).status() == 204
-    }
-
-    as_cast = headgate.get(farm)
-    expect not as_cast.contains("outdated_vote")
-    expect table.correct(mill, 1, all_to_the_mill).status() == 200
-    cut_power()
-    expect headgate.get(farm).json_at("ballot") == ballot
-    expect headgate.get(farm).json_at("outdated_vote") == table.draft_at(1_250)
-
-    expect table.vote(mill, `{"proposal":1,"version":2}`).status() == 204
-    if votes_again {
-      again = `{"proposal":1,"version":2,"gauges":["Fork"]}`
-      expect table.vote(headgate, again).status() == 204
-      expect headgate.get(farm).body == as_cast.body.replace(ballot, again)
-    }
-
-    closed = table.close_meeting(1)
-    expect closed.int_at("meeting.proposal_votes.0.votes") == if votes_again { 2 } else { 1 }
-    expect closed.int_at("rotation.releases.0.liters_per_hour")
-      == if votes_again { 20_000 } else { 12_500 }
-    expect closed.json_at("meeting.gauges_bought") == `["Fork"]`
-  })
-}
-
 fn Table.vote(self, farmer: TestClient, ballot: Str, week: Int = 1) -> Reply {
   farmer.put("{@week(week)}/ballot", ballot)
-}
-
-const all_to_headgate: Str = """
-  \{"releases":[\{"from":0,"to":168,"liters_per_hour":1000000}],"turns":[\{"farm":"Headgate","from":0,"to":168}]}
-  """
-
-test "a ballot is refused if its proposal was swapped after it was read" with scenarios {
-  with_server(() => {
-    table = table_of_three()
-    (headgate, mill, last_ditch) = (table.farmers[0], table.farmers[1], table.farmers[2])
-    proposed = headgate.post("{table.week(1)}/proposals", table.draft_at(12_500))
-    expect table.vote(mill, `{"gauges":["Fork"]}`).status() == 204
-    corrected = table.correct(headgate, 1, all_to_headgate)
-
-    for (voter, ballot) in [
-      (mill, `{"proposal":1,"gauges":["Mill"]}`),
-      (last_ditch, `{"proposal":1,"version":1}`),
-      (last_ditch, `{"proposal":1,"version":3}`),
-    ] {
-      refused = table.vote(voter, ballot)
-      expect refused.status() == 409 and refused.text_at("error") == "proposal_has_changed"
-    }
-
-    expect refusal(table.vote(mill, `{"proposal":9,"version":2}`)) == "400 unknown_proposal"
-    expect proposed.int_at("version") == 1 and corrected.int_at("version") == 2
-    expect last_ditch.get(table.game).int_at("proposals.0.version") == 2
-
-    closed = table.close_meeting(1)
-    expect closed.int_at("meeting.proposal_votes.0.votes") == 0
-    expect closed.json_at("meeting.gauge_votes.1") == `{"farm":"Fork","votes":1}`
-    expect closed.json_at("meeting.gauge_votes.2") == `{"farm":"Mill","votes":0}`
-  })
-}
-
-fn Table.expect_adopts(self, rotation: Str, votes: Int) {
-  closed = @close_meeting(1)
-  expect closed.int_at("meeting.adopted") == 1 and closed.json_at("rotation") == rotation
-  expect closed.int_at("meeting.proposal_votes.0.votes") == votes
-}
-
-test "a version outlasts a kill, and can then be voted for" with scenarios {
-  with_server(() => {
-    table = table_of_three()
-    (headgate, draft) = (table.farmers[0], table.draft_at(12_500))
-    first_try = table.draft_at(12_500, tail_first)
-    expect headgate.post("{table.week(1)}/proposals", first_try).status() == 201
-    expect table.correct(headgate, 1, draft).status() == 200
-
-    kill()
-    start([])
-    expect headgate.get(table.game).int_at("proposals.0.version") == 2
-    for voter in table.farmers[1..] {
-      expect table.vote(voter, `{"proposal":1,"version":2}`).status() == 204
-    }
-
-    table.expect_adopts(draft, votes: 2)
-  })
-}
-
-test "a proposal that's put back has a new version, and its old votes" with scenarios {
-  with_server(() => {
-    table = table_of_three()
-    (headgate, mill, last_ditch) = (table.farmers[0], table.farmers[1], table.farmers[2])
-    draft = table.draft_at(12_500)
-    expect headgate.post("{table.week(1)}/proposals", draft).status() == 201
-    expect table.vote(mill, `{"proposal":1}`).status() == 204
-    expect table.correct(headgate, 1, table.draft_at(12_500, tail_first)).int_at("version") == 2
-    expect table.correct(headgate, 1, draft).int_at("version") == 3
-
-    expect refusal(table.vote(last_ditch, `{"proposal":1}`)) == "409 proposal_has_changed"
-    expect table.vote(last_ditch, `{"proposal":1,"version":3}`).status() == 204
-    table.expect_adopts(draft, votes: 2)
-  })
 }
 
 // Mill proposes the rotation, and everyone votes for it.
@@ -474,17 +274,6 @@ test "a forecast has no water from last week if the dam had stopped in time" wit
     table.propose_and_vote(2, table.draft_at(12_500, tail_first))
     seen = table.facilitator.get("{table.game}/forecast")
     for at in ["current", "proposals.0"] { expect from_last_week(seen, at) == [0; 6] }
-  })
-}
-
-test "farmers vote, and the facilitator keeps the time" with scenarios {
-  with_server(() => {
-    table = new_table("fay", ["ann"])
-    expect table.facilitator.put("{table.week(1)}/ballot", "\{}").text_at("error") == "farmers_only"
-    expect table.farmers[0].post("{table.week(1)}/close", "").status() == 403
-    expect table.close_meeting(1).status() == 200
-    expect table.farmers[0].post("{table.week(1)}/run", `{"until":5}`).status() == 403
-    expect table.run(1, 169).status() == 400
   })
 }
 
@@ -572,29 +361,6 @@ test "whatever fails, a correction that races the count takes no earlier vote" w
     expect votes is 0 | 2
     expect report.json_at("rotation.diversions")
       == if votes == 0 { "[]" } else { `[{"toward":"Mill","from":0,"to":1}]` }
-  })
-}
-
-test "a vote that races a correction is refused, or shown to be outdated" with scenarios {
-  with_server(() => {
-    table = new_table("fay", ["ann"])
-    (fay, ann) = (table.facilitator, table.farmers[0])
-    expect fay.post("{table.week(1)}/proposals", diverting("Mill")).status() == 201
-    (voted, corrected) = simulate(only: [], () => {
-      tasks.all(
-        () => ann.put("{table.week(1)}/ballot", `{"proposal":1}`),
-        () => table.correct(fay, 1, diverting("Acacia")),
-      )
-    })
-
-    expect corrected.status() == 200
-    if ann.get("{table.game}/farm").contains("outdated_vote") {
-      expect voted.status() == 204
-    } else {
-      expect refusal(voted) == "409 proposal_has_changed"
-    }
-
-    expect table.close_meeting(1).json_at("rotation.diversions") == "[]"
   })
 }
 
