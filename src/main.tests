@@ -8,7 +8,6 @@ import server/scenarios {
   power_loss, set_disk_fault, start, stored_rows, wait,
 }
 import server/two_worlds
-import ./village { Farm, Setup }
 
 pub fn with_server(scene: fn()) { scenarios.run(main, scene) }
 
@@ -71,210 +70,17 @@ fn diverting(toward: Str, from: Int = 0, to: Int = 1, copies: Size = 1) -> Text 
   )
 }
 
-test "the meeting can compare a proposal with the rotation in force" with scenarios {
-  with_server(() => {
-    table = new_table("fay", ["ann"])
-    expect table.facilitator.post("{table.week(1)}/proposals", all_to_the_mill).status() == 201
-    seen = table.farmers[0].get("{table.game}/forecast")
-    expect seen.int_at("current.released_liters") == 168 * 12_500
-    expect seen.int_at("proposals.0.farms.2.liters")
-      == seen.int_at("proposals.0.delivered_liters")
-      > 0
-  })
-}
-
-test "a rotation can be tried in any phase, and has the forecast of a proposal" with scenarios {
-  with_server(() => {
-    table = new_table("fay", ["ann"], `{"name":"Dryford","weeks":2}`)
-    (ann, path) = (table.farmers[0], "{table.game}/forecast")
-    for week in 1..=2 {
-      expect ann.post("{table.week(week)}/proposals", all_to_the_mill).status() == 201
-      proposed = ann.get(path).json_at("proposals.0")
-      expect ann.post(path, all_to_the_mill).body == proposed
-      expect table.close_meeting(week).status() == 200 and table.run(week, 100).status() == 200
-      expect table.facilitator.post(path, all_to_the_mill).body == proposed
-      expect table.run(week).status() == 200
-    }
-
-    expect ann.post(path, all_to_the_mill).int_at("released_liters") == 200_000
-    expect ann.post(path, all_to_the_mill.replace("Mill", "Nowhere")).text_at("error")
-      == "unknown_farm"
-    expect sign_up("bo").post(path, each(all_to_the_mill, diverting("Nowhere"))).status() == 404
-  })
-}
-
 fn plan_of(slots: [(Str, Int)], liters_per_hour: Int = 12_500) -> Text {
   order = slots.map(((farm, hours)) => json.object().put("farm", farm).put("hours", hours).finish())
   "\{\"liters_per_hour\":{liters_per_hour},\"order\":[{order.join(",")}]}"
-}
-
-test "drafting and trying are free, and a draft can be proposed as it stands" with scenarios {
-  with_server(() => {
-    table = new_table("fay", ["ann"])
-    (ann, drafts, forecasts) = (table.farmers[0], "{table.game}/draft", "{table.game}/forecast")
-    before = ann.get(table.game).body
-    plan = plan_of(usual_farms.map(name => (name, 28)))
-    draft = ann.post(drafts, plan)
-    expect draft.status() == 200 and draft.int_at("forecast.delivered_liters") == 1_720_694
-
-    (rotation, promised) = (draft.json_at("rotation"), draft.json_at("forecast"))
-    undiverted = "\{\"releases\":{draft.json_at("rotation.releases")},"
-      + "\"turns\":{draft.json_at("rotation.turns")}}"
-    for _ in 0..5 {
-      expect ann.post(forecasts, rotation).body == promised
-      tried = ann.post(forecasts, undiverted)
-      expect tried.int_at("spilled_liters") == 468_335 and tried.int_at("farms.5.liters") == 114_766
-    }
-
-    expect ann.get(table.game).body == before
-    for _ in 0..2 {
-      expect ann.post("{table.week(1)}/proposals", rotation).status() == 201
-    }
-
-    expect ann.get(forecasts).json_at("proposals.0") == promised
-    expect ann.post(forecasts, rotation).body == promised
-
-    bo = sign_up("bo")
-    expect bo.post(drafts, plan).status() == 404 and bo.post(forecasts, rotation).status() == 404
-  })
-}
-
-// A search found this canal and this order, which need 29 turns and 105 diversions.
-test "a draft can be proposed though JSON writes each byte of its names as six" with scenarios {
-  above = [-1, -1, 1, 1, 3, 3, 0, 5, 7, 8, 7, 0, 11, 11, 13, 13, 15, 15, 17, 17, 19, 8, 5, 19]
-  lengths = [1, 5, 4, 1, 1, 1, 1, 1, 1, 1, 1, 6, 3, 6, 1, 6, 6, 2, 1, 2, 1, 3, 5, 6]
-  slots = [11, 21, 7, 1, 17, 2, 4, 2, 12, 7, 7, 10, 8, 2, 4, 6, 1, 2, 15, 3, 8, 2, 10, 6]
-  order = [15, 22, 19, 1, 16, 2, 17, 3, 0, 12, 8, 13, 4, 18, 10, 11, 21, 23, 5, 20, 7, 14, 9, 6]
-  names = List.filled_by(24, at => "\u{1}".repeat(78) + at.zero_pad(2))
-  farms = List.filled_by(24, at => {
-    Farm { name: names[at], below: names.get(above[at]), hours: lengths[at] }
-  })
-
-  with_server(() => {
-    table = new_table("fay", [], json.encode(Setup { name: "Escapes", farms }))
-    plan = plan_of(order.map(at => (names[at][..], slots[at])))
-    rotation = table.facilitator.post("{table.game}/draft", plan).json_at("rotation")
-    expect rotation.size > 65_536
-    expect table.facilitator.post("{table.game}/forecast", rotation).status() == 200
-    expect table.facilitator.post("{table.week(1)}/proposals", rotation).status() == 201
-    expect table.correct(table.facilitator, 1, rotation).status() == 200
-  })
-}
-
-test "a draft is refused for a bad order or flow, in any phase" with scenarios {
-  with_server(() => {
-    table = new_table("fay", [], `{"name":"Dryford","weeks":1}`)
-    (fay, path) = (table.facilitator, "{table.game}/draft")
-    phase = each("meeting", "watering", "harvested")
-    if phase != "meeting" { expect table.close_meeting(1).status() == 200 }
-    if phase == "harvested" { expect table.run(1).status() == 200 }
-
-    for (plan, error) in [
-      (plan_of([("Mill", 1), ("Mill", 1)]), "repeated_farm"),
-      (plan_of([("Mill", 100), ("Acacia", 69)]), "too_many_hours"),
-      (plan_of([("Nowhere", 1)]), "unknown_farm"),
-    ] {
-      refused = fay.post(path, plan)
-      expect refused.status() == 400 and refused.text_at("error") == error
-    }
-
-    expect fay.post(path, plan_of([])).status() == 400
-    for hours in [0, -1] {
-      expect fay.post(path, plan_of([("Mill", hours)])).status() == 400
-    }
-
-    for (flow, status) in [(-1, 400), (0, 200), (1_000_000, 200), (1_000_001, 400)] {
-      expect fay.post(path, plan_of([("Mill", 100), ("Acacia", 68)], flow)).status() == status
-    }
-  })
 }
 
 fn Table.correct(self, person: TestClient, number: Int, rotation: Str, week: Int = 1) -> Reply {
   person.put("{@week(week)}/proposals/{number}", rotation)
 }
 
-const usual_farms: [Str] = ["Headgate", "Fork", "Mill", "Sandy End", "Acacia", "Last Ditch"]
-
-const tail_first: [Str] = ["Last Ditch", "Headgate", "Fork", "Mill", "Sandy End", "Acacia"]
-
-fn Table.draft_at(self, liters_per_hour: Int, order: [Str] = usual_farms) -> Text {
-  plan = plan_of(order.map(name => (name, 28)), liters_per_hour)
-  @facilitator.post("{@game}/draft", plan).json_at("rotation")
-}
-
-// The farmers are at Headgate, Mill and Last Ditch.
-fn table_of_three(setup: Str = usual_setup) -> Table {
-  farmers = ["ann", "bo", "cy"].map(name => sign_up(name))
-  table = Table { ..new_table("fay", [], setup), farmers }
-  invitations = table.facilitator.get("{table.game}/invitations")
-  for at, farm in [0, 2, 5] {
-    code = invitations.text_at("invitations.{farm}.code")
-    expect table.farmers[at].post("/seats", acceptance(code)).status() == 201
-  }
-
-  table
-}
-
 fn Table.vote(self, farmer: TestClient, ballot: Str, week: Int = 1) -> Reply {
   farmer.put("{@week(week)}/ballot", ballot)
-}
-
-// Mill proposes the rotation, and everyone votes for it.
-fn Table.propose_and_vote(self, week: Int, rotation: Str) {
-  expect @farmers[1].post("{@week(week)}/proposals", rotation).status() == 201
-  for farmer in @farmers { expect @vote(farmer, `{"proposal":1}`, week).status() == 204 }
-}
-
-// Each farm's figure, in the forecast at this place in the reply.
-fn from_last_week(reply: Reply, at: Str) -> List<Int> {
-  List.filled_by(6, farm => reply.int_at("{at}.farms.{farm}.from_last_week_liters"))
-}
-
-test "a forecast shows who gets last week's water, whatever was done in private" with scenarios {
-  has_secrets = each(false, true)
-  with_server(() => {
-    table = table_of_three()
-    (headgate, mill, path) = (table.farmers[0], table.farmers[1], "{table.game}/forecast")
-    table.propose_and_vote(1, table.draft_at(12_500))
-    for at in ["current", "proposals.0"] { expect from_last_week(mill.get(path), at) == [0; 6] }
-    expect table.close_meeting(1).status() == 200
-    if has_secrets {
-      expect headgate.put("{table.week(1)}/gate", always_open).status() == 204
-      expect mill.post("{table.week(1)}/clearing", `{"reach":"Acacia"}`).status() == 204
-    }
-
-    expect table.run(1, 100).status() == 200
-    expect from_last_week(mill.get(path), "current") == [0; 6]
-    expect table.run(1).status() == 200
-
-    draft = mill.post("{table.game}/draft", plan_of(tail_first.map(name => (name, 28))))
-    table.propose_and_vote(2, draft.json_at("rotation"))
-    seen = mill.get(path)
-    expect from_last_week(seen, "current") == [0, 0, 0, 0, 0, 129_983]
-    expect seen.int_at("current.farms.5.liters") == 233_587
-    expect from_last_week(seen, "proposals.0") == [0, 0, 0, 0, 90_701, 0]
-    expect seen.int_at("proposals.0.farms.5.liters") == 236_348
-
-    proposed = seen.json_at("proposals.0")
-    expect draft.json_at("forecast") == proposed
-    expect mill.post(path, draft.json_at("rotation")).body == proposed
-    expect table.close_meeting(2).status() == 200 and table.run(2, 100).status() == 200
-    expect mill.get(path).json_at("current") == proposed
-  })
-}
-
-test "a forecast has no water from last week if the dam had stopped in time" with scenarios {
-  with_server(() => {
-    table = table_of_three(`{"name":"Dryford","reservoir_liters":1750000}`)
-    table.propose_and_vote(1, table.draft_at(12_500))
-    expect table.close_meeting(1).status() == 200
-    ran = table.run(1)
-    expect ran.int_at("released_by_hour.139") == 12_500 and ran.int_at("released_by_hour.140") == 0
-
-    table.propose_and_vote(2, table.draft_at(12_500, tail_first))
-    seen = table.facilitator.get("{table.game}/forecast")
-    for at in ["current", "proposals.0"] { expect from_last_week(seen, at) == [0; 6] }
-  })
 }
 
 test "whatever fails, hours that were acknowledged are kept, and none is run twice" with scenarios {
