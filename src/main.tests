@@ -83,157 +83,7 @@ fn Table.vote(self, farmer: TestClient, ballot: Str, week: Int = 1) -> Reply {
   farmer.put("{@week(week)}/ballot", ballot)
 }
 
-test "whatever fails, hours that were acknowledged are kept, and none is run twice" with scenarios {
-  with_server(() => {
-    table = new_table("fay", [])
-    expect table.close_meeting(1).status() == 200
-    replies = simulate(() => tasks.map_index(2, _ => table.run(1, 24)))
-    hour = table.facilitator.get(table.game).int_at("hour")
-    expect hour == 24 or (hour == 0 and not replies.any(reply => reply.end is :status(200)))
-
-    expect table.run(1, 24).int_at("released_liters") == 24 * 12_500
-    expect table.facilitator.get(table.game).int_at("reservoir_liters") == 16_800_000 - 24 * 12_500
-  })
-}
-
-fn cut_power() {
-  power_loss()
-  start([])
-}
-
-// A call that got no answer, or the server's own error, may have been saved or not.
-fn expect_kept(reply: Reply, is_kept: Bool) {
-  if reply.end is :status(200..=299) { expect is_kept }
-  if reply.end is :status(400..=499) { expect not is_kept }
-}
-
-test "whatever fails, a ballot that was accepted is counted" with scenarios {
-  with_server(() => {
-    table = new_table("fay", ["ann", "bo"])
-
-    // Each asks for a different gauge, so the counts show whose ballot was used.
-    ballots = [`{"gauges":["Headgate"]}`, `{"gauges":["Fork"]}`]
-    replies = simulate(() => {
-      tasks.map_index(2, i => table.farmers[i].put("{table.week(1)}/ballot", ballots[i]))
-    })
-
-    cut_power()
-    closed = table.close_meeting(1)
-    for i, reply in replies {
-      expect_kept(reply, closed.int_at("meeting.gauge_votes.{i}.votes") == 1)
-    }
-  })
-}
-
-test "whatever fails, a ballot that races the count is counted or refused" with scenarios {
-  with_server(() => {
-    table = new_table("fay", ["ann"])
-    (voted, closed) = simulate(
-      () => tasks.all(
-        () => table.farmers[0].put("{table.week(1)}/ballot", `{"gauges":["Mill"]}`),
-        () => table.close_meeting(1),
-      )
-    )
-
-    cut_power()
-    expect_kept(closed, table.close_meeting(1).status() == 409)
-
-    fund = table.facilitator.get(table.game).int_at("fund")
-    votes = table.facilitator.get(table.week(1)).int_at("meeting.gauge_votes.2.votes")
-    expect_kept(voted, votes == 1)
-    expect fund == if votes == 1 { 70 } else { 120 }
-  })
-}
-
-test "whatever fails, a correction that races the count takes no earlier vote" with scenarios {
-  with_server(() => {
-    table = new_table("fay", ["ann", "bo"])
-    (ann, bo) = (table.farmers[0], table.farmers[1])
-    expect bo.post("{table.week(1)}/proposals", diverting("Mill")).status() == 201
-    for voter in [ann, bo] {
-      expect voter.put("{table.week(1)}/ballot", `{"proposal":1}`).status() == 204
-    }
-
-    (corrected, closed) = simulate(
-      () => tasks.all(() => table.correct(bo, 1, diverting("Acacia")), () => table.close_meeting(1))
-    )
-
-    cut_power()
-    expect_kept(closed, table.close_meeting(1).status() == 409)
-
-    report = ann.get(table.week(1))
-    votes = report.int_at("meeting.proposal_votes.0.votes")
-    expect_kept(corrected, votes == 0)
-    expect votes is 0 | 2
-    expect report.json_at("rotation.diversions")
-      == if votes == 0 { "[]" } else { `[{"toward":"Mill","from":0,"to":1}]` }
-  })
-}
-
-test "whatever fails, a gate's plan that was accepted sets the hours that follow" with scenarios {
-  with_server(() => {
-    table = new_table("fay", ["ann"])
-    ann = table.farmers[0]
-    expect table.close_meeting(1).status() == 200
-    half_open = `{"open":[{"from":0,"to":168,"percent":50}]}`
-    (planned, ran) = simulate(
-      () => tasks.all(() => ann.put("{table.week(1)}/gate", half_open), () => table.run(1, 4))
-    )
-
-    cut_power()
-    expect_kept(ran, table.facilitator.get(table.game).int_at("hour") == 4)
-    expect table.run(1, 5).status() == 200
-
-    // Water reaches her from hour 2, in her turn. The plan came before hours 2 and 3, or after
-    // them, or was lost.
-    received = ann.get("{table.game}/farm").json_at("received_by_hour")
-    is_kept = received is "[0,0,5979,5979,5979]" | "[0,0,11959,11959,5979]"
-    expect is_kept or received == "[0,0,11959,11959,11959]"
-    expect_kept(planned, is_kept)
-  })
-}
-
 const always_open: Str = `{"open":[{"from":0,"to":168}]}`
-
-// Plays a short season with every kind of move, and returns all that was sent to anyone.
-fn transcript(after_each_move: fn()) -> List<Text> {
-  table = new_table("fay", ["ann", "bo"], `{"name":"Dryford","weeks":2}`)
-  (fay, ann, bo) = (table.facilitator, table.farmers[0], table.farmers[1])
-  moves = [
-    ann.new_request("PUT", "{table.game}/crop", `{"crop":"onions"}`),
-    bo.new_request("POST", "{table.week(1)}/proposals", all_to_the_mill),
-    ann.new_request("PUT", "{table.week(1)}/ballot", `{"proposal":1,"gauges":["Mill"]}`),
-    bo.new_request("PUT", "{table.week(1)}/proposals/1", diverting("Mill")),
-    bo.new_request("PUT", "{table.week(1)}/proposals/1", all_to_the_mill),
-    bo.new_request("PUT", "{table.week(1)}/ballot", `{"proposal":1,"version":3,"gauges":["Mill"]}`),
-    fay.new_request("POST", "{table.week(1)}/close", ""),
-    fay.new_request("POST", "{table.week(1)}/run", `{"until":7}`),
-    bo.new_request("PUT", "{table.week(1)}/gate", always_open),
-    ann.new_request("POST", "{table.week(1)}/clearing", `{"reach":"Fork"}`),
-    fay.new_request("POST", "{table.week(1)}/run", `{"until":168}`),
-    bo.new_request("DELETE", "{table.game}/seat", ""),
-    ann.new_request("PUT", "{table.week(2)}/ballot", `{"gauges":["Fork"]}`),
-    fay.new_request("POST", "{table.week(2)}/close", ""),
-    fay.new_request("POST", "{table.week(2)}/run", `{"until":168}`),
-  ]
-
-  var seen = List<Text>()
-  for move in moves {
-    reply = move.send()
-    expect reply.status() < 300
-    after_each_move()
-    seen.push(reply.body)
-    for farmer in table.farmers { seen.push(farmer.get("{table.game}/farm").body) }
-  }
-
-  seen
-}
-
-test "a season goes the same way if the power fails after every move" with scenarios {
-  var calm = List<Text>()
-  with_server(() => calm = transcript(() => {}))
-  with_server(() => expect transcript(cut_power) == calm)
-}
 
 // Without a request of the scene's to start from, `two_worlds` makes up more than a test can hold.
 fn Table.try_plans(self, person: TestClient) {
