@@ -1,9 +1,27 @@
 // Logging in and out, and deleting an account.
-import server/scenarios { BodyType, day, wait }
+import json
+import server/scenarios { BodyType, Reply, anonymous, as_user, day, wait }
 import ../main { with_server, with_small_changes }
-import ./helpers { create_game, cut_power, three_farms, new_table, refusal, sign_up }
+import ./helpers { create_game, cut_power, three_farms, new_table, refusal, restart, sign_up }
 
 with scenarios
+
+fn log_in(name: Str, password: Str) -> Reply {
+  anonymous().post("/login", json.object().put("name", name).put("password", password).finish())
+}
+
+test "logging out ends just that session, even across a kill" {
+  with_server(() => {
+    _ = sign_up("ann")
+    sessions = List.filled_by(2, _ => as_user("ann").with_login(log_in("ann", "ann password")))
+    expect sessions[0].post("/logout", "").status() == 204
+    expect sessions.map(it => it.get("/games").status()) == [401, 200]
+
+    restart()
+    expect sessions.map(it => it.get("/games").status()) == [401, 200]
+    expect refusal(log_in("ann", "not her password")) == "401 bad_password"
+  })
+}
 
 test "an old session needs the password to delete the account" {
   with_server(() => {

@@ -1,7 +1,7 @@
 // What a farmer does on her own farm, and what she sees there.
 import server/scenarios
 import ../main { with_server }
-import ./helpers { always_open, new_table, refusal, restart, season_of }
+import ./helpers { always_open, new_table, refusal, restart, season_of, three_farms }
 
 with scenarios
 
@@ -31,5 +31,39 @@ test "a farmer plants, waters, clears silt and sees her harvest" {
     expect dry.int_at("harvest.lost_wages") == 20
     expect refusal(table.farm_of(table.facilitator)) == "403 farmers_only"
     expect refusal(table.set_gate(headgate, always_open)) == "409 season_is_over"
+  })
+}
+
+test "a gate that's left open floods one field, and leaves another dry" {
+  with_server(() => {
+    table = new_table(three_farms)
+    (headgate, last_ditch) = (table.farmers["Headgate"], table.farmers["Last Ditch"])
+    expect table.plant(headgate, "millet").status() == 204
+    expect table.plant(last_ditch, "onions").status() == 204
+    expect table.close_meeting(1).status() == 200
+    expect table.set_gate(headgate, always_open).status() == 204
+    expect table.run(1).status() == 200
+
+    (flooded, dry) = (table.farm_of(headgate), table.farm_of(last_ditch))
+    fields = ["received_liters", "drained_liters", "soil_mm", "expected_kg", "silt"]
+    expect fields.map(it => flooded.int_at(it)) == [1_985_194, 1_283_594, 80, 1_500, 32]
+    expect fields.map(it => dry.int_at(it)) == [0, 0, 0, 3_120, 32]
+    expect flooded.json_at("harvest") == "null" and dry.json_at("harvest") == "null"
+  })
+}
+
+test "a gate stays open when its farmer leaves, and goes back to its turns next week" {
+  with_server(() => {
+    table = new_table(three_farms)
+    (headgate, mill) = (table.farmers["Headgate"], table.farmers["Mill"])
+    expect table.close_meeting(1).status() == 200
+    expect table.set_gate(headgate, always_open).status() == 204
+    expect table.leave(headgate).status() == 204
+    expect table.run(1).status() == 200
+    expect table.farm_of(mill).int_at("received_liters") == 0
+
+    expect table.close_meeting(2).int_at("meeting.players") == 2
+    expect table.run(2).status() == 200
+    expect table.farm_of(mill).int_at("received_liters") == 280_168
   })
 }

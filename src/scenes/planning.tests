@@ -44,6 +44,17 @@ test "a rotation can be tried in any phase, and has the forecast of a proposal" 
   })
 }
 
+test "a forecast shows the water that will miss the harvest" {
+  with_server(() => {
+    table = new_table(three_farms, season_of(weeks: 1))
+    seen = table.forecasts(table.facilitator)
+    totals = ["released", "delivered", "lost", "spilled", "in_canal"]
+    expect totals.map(it => seen.int_at("current.{it}_liters"))
+      == [2_100_000, 1_566_488, 388_479, 0, 145_033]
+    expect seen.int_at("current.farms.5.liters") == 170_109
+  })
+}
+
 // Mill proposes the rotation, and everyone votes for it.
 fn Table.propose_and_vote(self, week: Int, rotation: Str) {
   expect @propose(@farmers["Mill"], rotation, week).status() == 201

@@ -1,8 +1,10 @@
 // Creating, listing and deleting games, and taking and leaving their seats.
 import tasks
-import server/scenarios { anonymous, wait }
+import server/scenarios { Reply, anonymous, wait }
 import ../main { with_server }
-import ./helpers { new_table, refusal, restart, sign_up, take_seat, usual_setup }
+import ./helpers {
+  create_game, new_table, refusal, restart, season_of, sign_up, take_seat, three_farms, usual_setup,
+}
 
 with scenarios
 
@@ -24,6 +26,30 @@ test "a village that makes no sense is refused" {
     expect refusal(fay.post("/games", loop_in_canal)) == "400 unknown_neighbor"
     expect fay.post("/games", `{"name":"x","weeks":17}`).status() == 400
     expect anonymous().post("/games", `{"name":"x"}`).status() == 401
+  })
+}
+
+fn games_listed(page: Reply) -> List<Text> {
+  List.filled_by(page.int_at("games.size"), at => "/games/{page.text_at("games.{at}.id")}")
+}
+
+test "a member runs at most 50 games, and her list has 50 on a page" {
+  with_server(() => {
+    ann = sign_up("ann")
+    own = List.filled_by(50, _ => create_game(ann).game)
+    whole = ann.get("/games")
+    expect games_listed(whole).sorted() == own.sorted() and whole.json_at("next") == "null"
+    expect ann.post("/games", usual_setup).status() == 409
+
+    var fays = new_table([])
+    fays.seat(ann, "Headgate")
+    first = ann.get("/games")
+    second = ann.get("/games?from={first.text_at("next").percent_encode()}")
+    expect games_listed(first).size == 50 and second.json_at("next") == "null"
+    expect (games_listed(first) + games_listed(second)).sorted() == (own + [fays.game]).sorted()
+
+    expect ann.delete(own[0]).status() == 204
+    expect ann.post("/games", usual_setup).status() == 201
   })
 }
 
@@ -54,6 +80,22 @@ test "an invitation seats one player on its farm" {
 
     statuses = simulate(only: [], () => tasks.map([bo, cy], it => take_seat(it, code).status()))
     expect statuses.sorted() == [201, 404]
+  })
+}
+
+test "a seat that's taken after the harvest shows that farm's water, as a gauge would have" {
+  with_server(() => {
+    var table = new_table(three_farms, season_of(weeks: 1))
+    expect table.close_meeting(1).status() == 200
+    turn_and_theft = `{"open":[{"from":2,"to":30},{"from":40,"to":45,"percent":30}]}`
+    expect table.set_gate(table.farmers["Headgate"], turn_and_theft).status() == 204
+    expect table.run(1).json_at("findings") == "[]"
+
+    table.seat(sign_up("latecomer"), "Fork")
+    farm = table.farm_of(table.farmers["Fork"])
+    expect List.filled_by(7, at => farm.int_at("received_by_hour.{42 + at}"))
+      == [11_181, 7_774, 7_774, 7_774, 7_774, 7_774, 11_181]
+    expect farm.int_at("harvest.earnings") == 680
   })
 }
 

@@ -59,6 +59,26 @@ test "farmers vote, and the facilitator keeps the time" {
   })
 }
 
+test "a farmer who votes again without a gauge no longer votes for it" {
+  with_server(() => {
+    table = new_table(three_farms)
+    expect table.propose(table.farmers["Headgate"], all_to_the_mill).status() == 201
+    for _, farmer in table.farmers {
+      expect table.vote(farmer, `{"proposal":1,"gauges":["Mill"]}`).status() == 204
+    }
+
+    for farm in ["Headgate", "Mill"] {
+      expect table.vote(table.farmers[farm], `{"proposal":1}`).status() == 204
+    }
+
+    closed = table.close_meeting(1)
+    expect closed.int_at("meeting.adopted") == 1
+    expect closed.int_at("meeting.proposal_votes.0.votes") == 3
+    expect closed.json_at("meeting.gauge_votes.2") == `{"farm":"Mill","votes":1}`
+    expect closed.json_at("meeting.gauges_bought") == "[]"
+  })
+}
+
 test "the ballot of a farmer who has just deleted her account buys no gauge" {
   with_server(() => {
     table = new_table(["Headgate"])
