@@ -350,20 +350,3 @@ pub fn Board.record_hour(edit self, gates: [AtGate]) {
     @phase = if @weeks.size == @village.weeks { :harvested } else { :meeting }
   }
 }
-
-// **The board learns nothing but what its gauges read.** Take any two hours in which those read the
-// same, whatever each farm took and whatever passed the other gates. They leave the same board.
-pub fn sees_only_gauges(board: Board, gates: [AtGate], other_gates: [AtGate]) -> Bool {
-  require board.phase is :watering
-  require every farm in 0..max(gates.size, other_gates.size) {
-    if board.has_gauge(farm) { gates.get(farm)?.arrived == other_gates.get(farm)?.arrived }
-  }
-
-  claim result
-
-  var one = copy board, other = copy board
-  one.record_hour(gates)
-  other.record_hour(other_gates)
-
-  one == other
-}

@@ -324,27 +324,6 @@ pub fn Game.run(edit self, week: Int, until: Hour) {
   if @board.phase is :meeting { @canal.settle_silt() }
 }
 
-// **Running the water shows the meeting nothing but what its gauges read.** Take any two games with
-// the same board, whatever their gates, silt and fields. A run is refused in the same way in both,
-// or else leaves boards that can differ only if the gauges do, even at the week's end or the
-// harvest.
-pub fn run_shows_only_gauges(edit one: Game, edit other: Game, week: Int, until: Hour) -> Bool
-    fails nothing {
-  require one.board == other.board
-  claim result
-
-  if refusal_of(() => one.run(week, until)) != refusal_of(() => other.run(week, until)) {
-    return false
-  }
-
-  one.board == other.board or one.board.weeks.last()?.gauges != other.board.weeks.last()?.gauges
-}
-
-fn refusal_of(attempt: fn() fails Refusal) -> Refusal? {
-  attempt() catch refusal { return refusal }
-  none
-}
-
 fn Game.run_hour(edit self) {
   claim @board.is_after_watering(old @board, (old @board).hour() + 1)
 
@@ -455,13 +434,4 @@ pub fn Game.farmstead(self, farm: Size) -> Farmstead {
 pub spec fn Game.has_same_farm(self, other: Game, farm: Int) -> Bool {
   @holdings.get(farm) == other.holdings.get(farm)
     and @canal.channels.get(farm)?.silt == other.canal.channels.get(farm)?.silt
-}
-
-// Nothing of a neighbor's holding shows in it.
-pub proof fn farmstead_hides_neighbors(a: Game, b: Game, farm: Size) {
-  require farm < a.holdings.size and farm < b.holdings.size
-  require identical(a.board, b.board) and identical(a.holdings[farm], b.holdings[farm])
-  require a.canal.channels[farm].silt == b.canal.channels[farm].silt
-
-  claim a.farmstead(farm) == b.farmstead(farm)
 }

@@ -145,9 +145,12 @@ test "a proposal's votes are from those who read it as it now stands, and voted 
       :vote(farm, proposal) => {
         (voter, at) = (Int(farm) % 3, Int(proposal) % 2)
         ballot = Ballot { proposal: at + 1, version: copies[voter][at].version }
-        refusal = refusal_of(() => game.play(voter, :vote(1, ballot)))
-        expect (refusal is not none) == is_stale[voter][at]
-        if refusal is none { votes[voter] = (at, copies[voter][at].rotation) }
+        if is_stale[voter][at] {
+          expect game.play(voter, :vote(1, ballot)) fails Refusal.proposal_has_changed
+        } else {
+          game.play(voter, :vote(1, ballot))
+          votes[voter] = (at, copies[voter][at].rotation)
+        }
       }
       :correct(proposal, flow) => {
         at = Int(proposal) % 2
