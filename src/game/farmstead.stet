@@ -1,0 +1,46 @@
+// What a farmer sees of her own farm.
+part of game
+
+pub data Farmstead {
+  farm: Name,
+  crop: Crop,
+  soil_mm: Int,
+  received_liters: Int,
+  drained_liters: Int,
+  received_by_hour: List<Flow>,
+  expected_kg: Int,
+  silt: Silt,  // In the reach that ends at her gate.
+  gate: Openings,
+  ballot: Ballot?,
+  outdated_vote: Rotation??,  // What she voted for. It's left out unless her vote is outdated.
+  weeks_worked: List<Int>,
+  harvest: Harvest?,
+}
+
+pub Farmstead is Json { writes_null = true }
+
+pub fn Game.farmstead(self, farm: Size) -> Farmstead {
+  holding = @holdings[farm]
+  fund_share = @board.fund / @holdings.size
+  Farmstead {
+    farm: @board.village.farms[farm].name,
+    crop: holding.field.crop,
+    soil_mm: holding.field.soil / liters_per_mm,
+    received_liters: holding.field.received,
+    drained_liters: holding.field.drained,
+    received_by_hour: holding.received_by_hour,
+    expected_kg: holding.field.yield_kg(),
+    silt: @canal.channels[farm].silt,
+    gate: holding.gate,
+    ballot: holding.ballot,
+    outdated_vote: if @is_vote_outdated(farm) { some(holding.before_correction) } else { none },
+    weeks_worked: holding.weeks_worked,
+    harvest: if @board.phase is :harvested { holding.harvest(fund_share) } else { none },
+  }
+}
+
+// The two agree in one farm's holding, and in the silt that she can see from her gate.
+pub spec fn Game.has_same_farm(self, other: Game, farm: Int) -> Bool {
+  @holdings.get(farm) == other.holdings.get(farm)
+    and @canal.channels.get(farm)?.silt == other.canal.channels.get(farm)?.silt
+}
