@@ -17,7 +17,8 @@ const day_wage = 20
 pub data Holding {
   field: Field = Field(),
   ballot: Ballot? = none,  // For the meeting that's open.
-  // What the ballot's proposal said when she voted, if it has been corrected since.
+  // What the ballot's proposal said when she voted, if it has been corrected since. The top of
+  // src/game/votes.stet says why it's kept.
   before_correction: Rotation? = none,
   gate: Openings = [],
   received_by_hour: List<Flow> = [],  // In the latest week of watering.
@@ -50,11 +51,6 @@ pub fn Holding.start_week(edit self, farm: Str, rotation: Rotation) {
   @ballot = none
   @before_correction = none
   @received_by_hour.clear()
-}
-
-// Only the first correction since she voted replaces the rotation that she voted for.
-pub fn Holding.note_correction(edit self, proposal: Int, replaced: Rotation) {
-  if @ballot?.proposal == proposal and @before_correction is none { @before_correction = replaced }
 }
 
 // Where openings overlap, the widest applies.

@@ -12,7 +12,9 @@ pub data Farmstead {
   silt: Silt,  // In the reach that ends at her gate.
   gate: Openings,
   ballot: Ballot?,
-  outdated_vote: Rotation??,  // What she voted for. It's left out unless her vote is outdated.
+  // What she voted for, if her vote is outdated. Otherwise the reply has to leave this field out.
+  // It writes a plain optional's none as null, and leaves out only the outer none of a double one.
+  outdated_vote: Rotation??,
   weeks_worked: List<Int>,
   harvest: Harvest?,
 }
@@ -33,7 +35,7 @@ pub fn Game.farmstead(self, farm: Size) -> Farmstead {
     silt: @canal.channels[farm].silt,
     gate: holding.gate,
     ballot: holding.ballot,
-    outdated_vote: if @is_vote_outdated(farm) { some(holding.before_correction) } else { none },
+    outdated_vote: if @outdated_vote(farm) is some(rotation) { some(some(rotation)) } else { none },
     weeks_worked: holding.weeks_worked,
     harvest: if @board.phase is :harvested { holding.harvest(fund_share) } else { none },
   }

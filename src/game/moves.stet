@@ -52,9 +52,9 @@ pub fn Game.play(edit self, farm: Size, move: Move) {
 
   // **A vote is for the version that it names,** which is what its proposal says when it's cast.
   claim if succeeds and move is :vote(_, ballot) {
-    named = @board.proposals.first_where(it => it.number == ballot.proposal)
-    @voted_for(farm) == named?.rotation
-      and (ballot.proposal is none or named?.version == (ballot.version else 1))
+    chosen = @board.proposals.first_where(it => it.number == ballot.proposal)
+    @voted_for(farm) == chosen?.rotation
+      and (ballot.proposal is none or chosen?.version == (ballot.version else 1))
   }
 
   match move {
@@ -65,7 +65,7 @@ pub fn Game.play(edit self, farm: Size, move: Move) {
     :vote(week, ballot) => {
       @board.check_ballot(week, ballot)
       @holdings[farm].ballot = ballot
-      @holdings[farm].before_correction = none
+      @holdings[farm].before_correction = none  // This vote is for what's proposed now.
     }
     :set_gate(week, openings) => {
       @board.check_time(week, :watering)

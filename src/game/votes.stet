@@ -1,9 +1,39 @@
-// Proposals, corrections and the count.
+// Proposals, corrections and the count, and so how a vote goes out of date.
+//
+// A vote is for a rotation: the one that its proposal had when the ballot was cast.
+// 1. A ballot is accepted only if it names its proposal's `version`. So the voter has read the
+//    rotation that's on the board, and her holding needs no copy of it yet.
+// 2. The first correction that replaces that rotation copies it to her `before_correction`.
+// 3. While the proposal says anything but that copy, her vote is outdated, and isn't counted.
+// 4. A new ballot, or the end of the meeting, drops the copy.
+//
+// The ballot's `version` can't take the place of the copy. A proposal that's put back has a new
+// version, yet its old votes count again. And a farmer whose vote is outdated is shown the rotation
+// that she voted for, which the board no longer has.
 part of game
+
+// What the proposal on a farm's ballot says now.
+fn Game.now_proposed(self, farm: Size) -> read Rotation? {
+  number = try @holdings[farm].ballot?.proposal
+  (try @board.proposals.first_where(it => it.number == number)).rotation
+}
+
+// What it said when she voted.
+fn Game.voted_for(self, farm: Size) -> read Rotation? {
+  if @holdings[farm].before_correction is some(rotation) { return rotation }
+  @now_proposed(farm)
+}
+
+// What she voted for, but only if her proposal now says something else.
+fn Game.outdated_vote(self, farm: Size) -> read Rotation? {
+  rotation = try @holdings[farm].before_correction
+  if @now_proposed(farm) == rotation { return none }
+  rotation
+}
 
 pub fn Game.propose(edit self, week: Int, author: Name?, rotation: Rotation) -> Proposal {
   claim identical(self, Game { ..old self, board: @board })
-  claim before Board.propose(_, _, named, proposed) { named == author and proposed == rotation }
+  claim before Board.propose(_, _, who, proposed) { who == author and proposed == rotation }
 
   @board.propose(week, author, rotation)
 }
@@ -16,8 +46,8 @@ pub fn Game.correct(
   number: Int,
   rotation: Rotation,
 ) -> Proposal {
-  claim before Board.correct(_, in_week, named, which, proposed) {
-    in_week == week and named == author and which == number and proposed == rotation
+  claim before Board.correct(_, in_week, who, which, proposed) {
+    in_week == week and who == author and which == number and proposed == rotation
   }
 
   // The board alone decides on it, so a refusal tells the author nothing about the ballots.
@@ -44,26 +74,15 @@ pub fn Game.correct(
 
   replaced = @board.correct(week, author, number, rotation)
   if replaced != rotation {
-    for edit holding in @holdings { holding.note_correction(number, replaced) }
+    for edit holding in @holdings {
+      // If she has a copy already, that's what she voted for, and `replaced` came later.
+      if holding.ballot?.proposal == number and holding.before_correction is none {
+        holding.before_correction = replaced
+      }
+    }
   }
 
   @board.proposal(number)
-}
-
-// What the proposal on a farm's ballot says now.
-fn Game.named_rotation(self, farm: Size) -> read Rotation? {
-  number = try @holdings[farm].ballot?.proposal
-  (try @board.proposals.first_where(it => it.number == number)).rotation
-}
-
-// What it said when she voted.
-fn Game.voted_for(self, farm: Size) -> read Rotation? {
-  if @holdings[farm].before_correction is some(rotation) { return rotation }
-  @named_rotation(farm)
-}
-
-fn Game.is_vote_outdated(self, farm: Size) -> Bool {
-  @holdings[farm].before_correction is some(rotation) and @named_rotation(farm) != rotation
 }
 
 // An outdated vote is for no proposal, but the ballot's gauges still count.
@@ -72,24 +91,8 @@ fn Game.ballots_to_count(self, voters: [Size]) -> List<Ballot> {
 
   voters.filter_map(farm => {
     ballot = try @holdings[farm].ballot
-    if @is_vote_outdated(farm) { Ballot { ..ballot, proposal: none } } else { ballot }
+    if @outdated_vote(farm) is none { ballot } else { Ballot { ..ballot, proposal: none } }
   })
-}
-
-// A ballot counts for its proposal just when that says what was voted for.
-spec fn Game.ballot_of(self, farm: Int) -> Ballot? {
-  if not 0 <= farm < @holdings.size { return none }
-  ballot = try @holdings[farm].ballot
-  is_current = @voted_for(farm) == @named_rotation(farm)
-  if is_current { ballot } else { Ballot { version: ballot.version, gauges: ballot.gauges } }
-}
-
-pub spec fn Game.ballots_of(self, voters: [Int]) -> [Ballot] {
-  voters.filter_map(farm => @ballot_of(farm))
-}
-
-spec fn Game.backers(self, voters: [Int], rotation: Rotation) -> Int {
-  voters.count(farm => 0 <= farm < @holdings.size and @voted_for(farm) == rotation)
 }
 
 // `voters` has the farms that have a player.
@@ -119,6 +122,25 @@ pub fn Game.close_meeting(edit self, week: Int, voters: [Size]) {
   for farm, edit holding in @holdings {
     holding.start_week(@board.village.farms[farm].name, @board.rotation)
   }
+}
+
+// The rest is for the claims. It says which votes count without asking `outdated_vote`, so that a
+// slip there can't change both.
+
+// A ballot counts for its proposal just when that says what was voted for.
+spec fn Game.ballot_of(self, farm: Int) -> Ballot? {
+  if not 0 <= farm < @holdings.size { return none }
+  ballot = try @holdings[farm].ballot
+  is_current = @voted_for(farm) == @now_proposed(farm)
+  if is_current { ballot } else { Ballot { version: ballot.version, gauges: ballot.gauges } }
+}
+
+pub spec fn Game.ballots_of(self, voters: [Int]) -> [Ballot] {
+  voters.filter_map(farm => @ballot_of(farm))
+}
+
+spec fn Game.backers(self, voters: [Int], rotation: Rotation) -> Int {
+  voters.count(farm => 0 <= farm < @holdings.size and @voted_for(farm) == rotation)
 }
 
 // **No rotation comes in unless most of the players voted for that very rotation,** however its
