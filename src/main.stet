@@ -9,23 +9,23 @@ import server/config
 import server/http
 import server/members
 import server/saved_state
-import ./accounts
-import ./farms
-import ./games
+import ./account_routes
+import ./farm_routes
+import ./game_routes
 import ./privacy
 import ./room { Room }
-import ./weeks
 import ./state { database }
+import ./week_routes
 
 // Only this route reads a farm, and it claims to ask as its caller. `State.rules` covers the
 // writes.
-claim never uses Room.farmstead except [farms.show]
+claim never uses Room.farmstead except [farm_routes.show]
 
 fn add_routes(edit router: http.Router<Text>) {
-  accounts.add_routes(edit router)
-  games.add_routes(edit router)
-  weeks.add_routes(edit router)
-  farms.add_routes(edit router)
+  account_routes.add_routes(edit router)
+  game_routes.add_routes(edit router)
+  week_routes.add_routes(edit router)
+  farm_routes.add_routes(edit router)
   router.health("/healthz", () => true)
 }
 

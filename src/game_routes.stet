@@ -6,7 +6,7 @@ import server/http { Created, Reply, Request, Response, SignedIn }
 import server/verbs { Verbs }
 import ./refusal { or_refuse, Refusal }
 import ./room { Invitation, Room }
-import ./rooms
+import ./room_storage
 import ./state { database }
 import ./views { GameView, Summary }
 import ./village { BadSetup, Setup }
@@ -56,11 +56,11 @@ fn list(caller: SignedIn<Text>, request: Request, wanted: Wanted) -> Games {
 }
 
 fn show(caller: SignedIn<Text>, request: Request, id: Str) -> GameView {
-  rooms.read(request, id, room => views.game(id, room, caller.id))
+  room_storage.read(request, id, room => views.game(id, room, caller.id))
 }
 
 fn delete(caller: SignedIn<Text>, request: Request, id: Str) -> Response {
-  rooms.write(request, caller, (state, tx) => {
+  room_storage.write(request, caller, (state, tx) => {
     room = state.rooms.get(id) else fail Refusal.not_found
     room.check_facilitator(tx.user_id)
     state.rooms.remove(id)
@@ -71,14 +71,14 @@ fn delete(caller: SignedIn<Text>, request: Request, id: Str) -> Response {
 data Invitations is Json { invitations: List<Invitation> }
 
 fn invitations(caller: SignedIn<Text>, request: Request, id: Str) -> Invitations {
-  Invitations { invitations: rooms.read(request, id, room => room.invitations(caller.id)) }
+  Invitations { invitations: room_storage.read(request, id, room => room.invitations(caller.id)) }
 }
 
 type Code = Text where it.size <= 100
 data Acceptance is Json { code: Code }
 
 fn take_seat(caller: SignedIn<Text>, request: Request, acceptance: Acceptance) -> Response {
-  rooms.write(request, caller, (state, tx) => {
+  room_storage.write(request, caller, (state, tx) => {
     (id, found) = state.rooms.find(it => it.invitation, acceptance.code) else fail Refusal.not_found
     var room = found
     room.take_seat(tx.user_id, acceptance.code)
@@ -89,7 +89,7 @@ fn take_seat(caller: SignedIn<Text>, request: Request, acceptance: Acceptance) -
 }
 
 fn leave_seat(caller: SignedIn<Text>, request: Request, id: Str) -> Response {
-  rooms.change(request, caller, id, (room, tx) => {
+  room_storage.change(request, caller, id, (room, tx) => {
     room.leave_seat(tx.user_id)
     http.empty(204)
   })

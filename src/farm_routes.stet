@@ -6,7 +6,7 @@ import ./field { Crop }
 import ./game { Farmstead }
 import ./holding { Openings }
 import ./room { Room }
-import ./rooms
+import ./room_storage
 import ./village { Name, Weeks }
 
 pub fn add_routes(edit router: http.Router<Text>) {
@@ -19,13 +19,13 @@ pub fn add_routes(edit router: http.Router<Text>) {
 fn show(caller: SignedIn<Text>, request: Request, id: Str) -> Farmstead {
   claim before Room.farmstead(_, member) { member == caller.id }
 
-  rooms.read(request, id, room => room.farmstead(caller.id))
+  room_storage.read(request, id, room => room.farmstead(caller.id))
 }
 
 data Planting is Json { crop: Crop }
 
 fn plant(caller: SignedIn<Text>, request: Request, id: Str, planting: Planting) -> Response {
-  rooms.play(request, caller, id, :plant(planting.crop))
+  room_storage.play(request, caller, id, :plant(planting.crop))
 }
 
 data GatePlan is Json { open: Openings }
@@ -37,7 +37,7 @@ fn set_gate(
   week: Weeks,
   plan: GatePlan,
 ) -> Response {
-  rooms.play(request, caller, id, :set_gate(week, plan.open))
+  room_storage.play(request, caller, id, :set_gate(week, plan.open))
 }
 
 // A reach is known by the farm that it leads to.
@@ -50,5 +50,5 @@ fn clear_silt(
   week: Weeks,
   work: Clearing,
 ) -> Response {
-  rooms.play(request, caller, id, :clear_silt(week, work.reach))
+  room_storage.play(request, caller, id, :clear_silt(week, work.reach))
 }

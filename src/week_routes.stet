@@ -6,7 +6,7 @@ import ./draft { Draft, Plan }
 import ./forecast { Forecast }
 import ./meeting { Ballot }
 import ./refusal { Refusal }
-import ./rooms
+import ./room_storage
 import ./rotation { Hour, Rotation }
 import ./views { WeekReport }
 import ./village { Weeks }
@@ -37,7 +37,7 @@ fn propose(
   week: Weeks,
   rotation: Rotation,
 ) -> Response {
-  rooms.change(
+  room_storage.change(
     request,
     caller,
     id,
@@ -53,7 +53,7 @@ fn correct(
   number: Int,
   rotation: Rotation,
 ) -> Response {
-  rooms.write(request, caller, (state, tx) => {
+  room_storage.write(request, caller, (state, tx) => {
     found = state.rooms.get(id) else fail Refusal.not_found
     var room = found
     proposal = room.correct(tx.user_id, week, number, rotation)
@@ -69,11 +69,11 @@ fn vote(
   week: Weeks,
   ballot: Ballot,
 ) -> Response {
-  rooms.play(request, caller, id, :vote(week, ballot))
+  room_storage.play(request, caller, id, :vote(week, ballot))
 }
 
 fn close_meeting(caller: SignedIn<Text>, request: Request, id: Str, week: Weeks) -> Response {
-  rooms.change(request, caller, id, (room, tx) => {
+  room_storage.change(request, caller, id, (room, tx) => {
     // A deleted account keeps its seat until a background job gets to it.
     removed = room.players().filter(player => tx.members.get(player) is none)
     room.close_meeting(tx.user_id, week, removed)
@@ -84,21 +84,21 @@ fn close_meeting(caller: SignedIn<Text>, request: Request, id: Str, week: Weeks)
 data Run is Json { until: Hour }
 
 fn run(caller: SignedIn<Text>, request: Request, id: Str, week: Weeks, asked: Run) -> Response {
-  rooms.change(request, caller, id, (room, tx) => {
+  room_storage.change(request, caller, id, (room, tx) => {
     room.run(tx.user_id, week, asked.until)
     http.json_of(200, views.week_report(room.board(tx.user_id), week))
   })
 }
 
 fn show_report(caller: SignedIn<Text>, request: Request, id: Str, week: Weeks) -> WeekReport {
-  rooms.read(request, id, room => views.week_report(room.board(caller.id), week))
+  room_storage.read(request, id, room => views.week_report(room.board(caller.id), week))
 }
 
 // The meeting's choices side by side. `proposals` is in the order of their numbers.
 data Choices is Json { current: Forecast, proposals: List<Forecast> }
 
 fn forecast_choices(caller: SignedIn<Text>, request: Request, id: Str) -> Choices {
-  rooms.read(request, id, room => {
+  room_storage.read(request, id, room => {
     board = room.board(caller.id)
     proposals = board.proposals.map(proposal => forecast.of(board, proposal.rotation))
     Choices { current: forecast.of(board, board.rotation), proposals }
@@ -106,9 +106,9 @@ fn forecast_choices(caller: SignedIn<Text>, request: Request, id: Str) -> Choice
 }
 
 fn try_rotation(caller: SignedIn<Text>, request: Request, id: Str, rotation: Rotation) -> Forecast {
-  rooms.read(request, id, room => forecast.try_out(room.board(caller.id), rotation))
+  room_storage.read(request, id, room => forecast.try_out(room.board(caller.id), rotation))
 }
 
 fn draft_rotation(caller: SignedIn<Text>, request: Request, id: Str, plan: Plan) -> Draft {
-  rooms.read(request, id, room => draft.of(room.board(caller.id), plan))
+  room_storage.read(request, id, room => draft.of(room.board(caller.id), plan))
 }
