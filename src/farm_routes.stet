@@ -5,6 +5,7 @@ import server/verbs { Verbs }
 import ./field { Crop }
 import ./game { Farmstead }
 import ./holding { Openings }
+import ./meeting { Ballot }
 import ./room { Room }
 import ./room_storage
 import ./village { Name, Weeks }
@@ -12,6 +13,7 @@ import ./village { Name, Weeks }
 pub fn add_routes(edit router: http.Router<Text>) {
   router.read("GET /games/:id/farm", show)
   router.write("PUT /games/:id/crop", plant)
+  router.write("PUT /games/:id/weeks/:week/ballot", vote)
   router.write("PUT /games/:id/weeks/:week/gate", set_gate)
   router.write("POST /games/:id/weeks/:week/clearing", clear_silt)
 }
@@ -26,6 +28,16 @@ data Planting is Json { crop: Crop }
 
 fn plant(caller: SignedIn<Text>, request: Request, id: Str, planting: Planting) -> Response {
   room_storage.play(request, caller, id, :plant(planting.crop))
+}
+
+fn vote(
+  caller: SignedIn<Text>,
+  request: Request,
+  id: Str,
+  week: Weeks,
+  ballot: Ballot,
+) -> Response {
+  room_storage.play(request, caller, id, :vote(week, ballot))
 }
 
 data GatePlan is Json { open: Openings }

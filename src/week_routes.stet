@@ -1,10 +1,10 @@
-// The routes for a week: its meeting, its hours, its report, and forecasts of it.
+// The routes for a week's public side: its proposals, its count, its hours, its report, and
+// forecasts of it.
 import json { Json }
 import server/http { Created, Reply, Request, Response, SignedIn }
 import server/verbs { Verbs }
 import ./draft { Draft, Plan }
 import ./forecast { Forecast }
-import ./meeting { Ballot }
 import ./refusal { Refusal }
 import ./room_storage
 import ./rotation { Hour, Rotation }
@@ -22,7 +22,6 @@ pub fn add_routes(edit router: http.Router<Text>) {
     group.read("POST /games/:id/forecast", try_rotation)
   })
 
-  router.write("PUT /games/:id/weeks/:week/ballot", vote)
   router.write("POST /games/:id/weeks/:week/close", close_meeting)
   router.write("POST /games/:id/weeks/:week/run", run)
   router.read("GET /games/:id/weeks/:week", show_report)
@@ -60,16 +59,6 @@ fn correct(
     if room != found { state.rooms.put(id, room) }  // The store would write even an equal game.
     http.json_of(200, proposal)
   })
-}
-
-fn vote(
-  caller: SignedIn<Text>,
-  request: Request,
-  id: Str,
-  week: Weeks,
-  ballot: Ballot,
-) -> Response {
-  room_storage.play(request, caller, id, :vote(week, ballot))
 }
 
 fn close_meeting(caller: SignedIn<Text>, request: Request, id: Str, week: Weeks) -> Response {
