@@ -22,16 +22,22 @@ pub fn write(
   database.write(request, caller, (state, tx) => or_refuse(() => act(edit state, tx)))
 }
 
+// The store writes whatever it's given, even a game that's equal to the one it has. Finding out
+// takes a pass over the whole game, so only a route that needs it asks for `if_different`.
+pub type Saves = always | if_different
+
 pub fn change(
   request: Request,
   caller: SignedIn<Text>,
   id: Str,
+  saves: Saves = :always,
   act: fn(edit Room, Tx) -> Response fails Refusal,
 ) -> Response {
   write(request, caller, (state, tx) => {
     var room = state.rooms.get(id) else fail Refusal.not_found
     response = act(edit room, tx)
-    state.rooms.put(id, room)
+    is_skipped = saves is :if_different and state.rooms.read(id, stored => stored == room) == true
+    if not is_skipped { state.rooms.put(id, room) }
     response
   })
 }

@@ -5,7 +5,6 @@ import server/http { Created, Reply, Request, Response, SignedIn }
 import server/verbs { Verbs }
 import ./draft { Draft, Plan }
 import ./forecast { Forecast }
-import ./refusal { Refusal }
 import ./room_storage
 import ./rotation { Hour, Rotation }
 import ./views { WeekReport }
@@ -52,12 +51,9 @@ fn correct(
   number: Int,
   rotation: Rotation,
 ) -> Response {
-  room_storage.write(request, caller, (state, tx) => {
-    found = state.rooms.get(id) else fail Refusal.not_found
-    var room = found
-    proposal = room.correct(tx.user_id, week, number, rotation)
-    if room != found { state.rooms.put(id, room) }  // The store would write even an equal game.
-    http.json_of(200, proposal)
+  // A correction to the same rotation changes nothing, and so mustn't write the game again.
+  room_storage.change(request, caller, id, saves: :if_different, (room, tx) => {
+    http.json_of(200, room.correct(tx.user_id, week, number, rotation))
   })
 }
 
