@@ -128,16 +128,16 @@ pub fn Board.correct(
   number: Int,
   rotation: Rotation,
 ) -> Rotation {
-  spec named = (old @proposals).first_where(it => it.number == number)
+  spec chosen = (old @proposals).first_where(it => it.number == number)
   claim succeeds
     == (old @phase is :meeting
       and week == old @weeks.size + 1
-      and named is some(proposal)
+      and chosen is some(proposal)
       and proposal.author == author
       and (old self).check_rotation(rotation) succeeds)
   claim if fails { identical(self, old self) }
   claim if succeeds {
-    named?.rotation == result
+    chosen?.rotation == result
       and @proposals.first_where(it => it.number == number)?.rotation == rotation
   }
 
@@ -158,11 +158,11 @@ pub fn Board.correct(
 }
 
 pub fn Board.check_ballot(self, week: Int, ballot: Ballot) {
-  spec named = @proposals.first_where(it => it.number == ballot.proposal)
+  spec chosen = @proposals.first_where(it => it.number == ballot.proposal)
   claim succeeds
     == (@phase is :meeting
       and week == @weeks.size + 1
-      and (ballot.proposal is none or named?.version == (ballot.version else 1))
+      and (ballot.proposal is none or chosen?.version == (ballot.version else 1))
       and every name in ballot.gauges {
         any at, farm in @village.farms { farm.name == name and not @has_gauge(at) }
       })

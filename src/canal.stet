@@ -66,13 +66,13 @@ pub fn Canal.new(layout: Layout) -> Canal {
 
 pub fn Canal.liters_in_transit(self) -> Int { @channels.sum(channel => channel.parcels.sum()) }
 
-// Runs one hour, with each farm's gate open as `openings` says, and the forks diverted toward the
-// `named` reaches.
+// Runs one hour, with each farm's gate open as `openings` says, and with forks diverted to the
+// reaches in `diverted_to`.
 pub fn Canal.flow(
   edit self,
   release: Flow,
   openings: [Percent],
-  named: [Size] = [],
+  diverted_to: [Size] = [],
 ) -> List<AtGate> {
   require openings.size == @channels.size
   claim @layout == old @layout and @releases == old @releases + [release]
@@ -88,7 +88,7 @@ pub fn Canal.flow(
 
   // Nothing enters a branch that's shut.
   claim every at, channel in @channels {
-    if @layout.passes_over(at, named) { channel.parcels[0] == 0 }
+    if @layout.passes_over(at, diverted_to) { channel.parcels[0] == 0 }
   }
 
   // The water that's free to go on in this hour: first at the dam, and then past each gate.
@@ -115,12 +115,12 @@ pub fn Canal.flow(
     }
 
     invariant every i in 0..at {
-      if @layout.passes_over(i, named) { @channels[i].parcels[0] == 0 }
+      if @layout.passes_over(i, diverted_to) { @channels[i].parcels[0] == 0 }
     }
 
     reach = @layout.reaches[at]
     source = if reach.upstream is some(above) { above + 1 } else { 0 }
-    inflow = @layout.share_of(at, waiting[source], named)
+    inflow = @layout.share_of(at, waiting[source], diverted_to)
     waiting[source] -= inflow
 
     moved = channel.advance(reach, inflow)

@@ -25,7 +25,7 @@ pub data Forecast is Json {
 pub fn of(board: Board, rotation: Rotation) -> Forecast {
   var canal = empty_canal(board, board.week_number())
   openings = openings_by_hour(board, rotation)
-  named = rotation.named_by_hour(board.village.farms)
+  diverted_to = rotation.diverted_to_by_hour(board.village.farms)
   var reservoir = reservoir_at_meeting(board)
   var farms = board.village.farms.map(farm => {
     Share { farm: farm.name, liters: 0, from_last_week_liters: 0 }
@@ -35,7 +35,7 @@ pub fn of(board: Board, rotation: Rotation) -> Forecast {
   var leftover = canal_at_meeting(board)
   for hour in 0..hours_per_week {
     if leftover.liters_in_transit() == 0 { break }
-    for at, gate in leftover.flow(0, openings[hour], named[hour]) {
+    for at, gate in leftover.flow(0, openings[hour], diverted_to[hour]) {
       farms[at].from_last_week_liters += gate.taken
     }
   }
@@ -52,7 +52,7 @@ pub fn of(board: Board, rotation: Rotation) -> Forecast {
     }
 
     reservoir -= release
-    for at, gate in canal.flow(release, openings[hour], named[hour]) {
+    for at, gate in canal.flow(release, openings[hour], diverted_to[hour]) {
       farms[at].liters += gate.taken
     }
   }
@@ -87,8 +87,10 @@ fn canal_at_meeting(board: Board) -> Canal {
   last_week = board.weeks.get(board.week_number() - 2) else return empty_canal(board, 1)
   var canal = empty_canal(board, last_week.number)
   openings = openings_by_hour(board, last_week.rotation)
-  named = last_week.rotation.named_by_hour(board.village.farms)
-  for hour, release in last_week.released { _ = canal.flow(release, openings[hour], named[hour]) }
+  diverted_to = last_week.rotation.diverted_to_by_hour(board.village.farms)
+  for hour, release in last_week.released {
+    _ = canal.flow(release, openings[hour], diverted_to[hour])
+  }
 
   canal.settle_silt()
   canal

@@ -69,31 +69,32 @@ pub fn Layout.serves(self, at: Size, farm: Size) -> Bool {
   true
 }
 
-// Another branch of the same fork is named, and this one isn't.
-pub spec fn Layout.passes_over(self, at: Int, named: [Size]) -> Bool {
-  0 <= at < @reaches.size and not named.has(at) and any other, reach in @reaches {
-    named.has(other) and reach.upstream == @reaches[at].upstream
+// The fork is diverted to another of its branches, and not to this one.
+pub spec fn Layout.passes_over(self, at: Int, diverted_to: [Size]) -> Bool {
+  0 <= at < @reaches.size and not diverted_to.has(at) and any other, reach in @reaches {
+    diverted_to.has(other) and reach.upstream == @reaches[at].upstream
   }
 }
 
-// Whether the fork at the top of reach `at` sends all its water down other branches. `named` has
-// the reaches that diversions name in this hour, each once.
-pub fn Layout.is_shut(self, at: Size, named: [Size]) -> Bool {
-  not named.has(at) and named.any(other => @reaches[other].upstream == @reaches[at].upstream)
+// Whether the fork at the top of reach `at` sends all its water down other branches. `diverted_to`
+// has the reaches that diversions feed in this hour, each once.
+pub fn Layout.is_shut(self, at: Size, diverted_to: [Size]) -> Bool {
+  not diverted_to.has(at)
+    and diverted_to.any(other => @reaches[other].upstream == @reaches[at].upstream)
 }
 
 // What goes down reach `at`, of the water that the earlier branches of its fork left `waiting`. At
-// a fork that's diverted, the named branches share it as if there were no others.
-pub fn Layout.share_of(self, at: Size, waiting: Flow, named: [Size]) -> Flow {
+// a fork that's diverted, the branches that are fed share it as if there were no others.
+pub fn Layout.share_of(self, at: Size, waiting: Flow, diverted_to: [Size]) -> Flow {
   claim result <= waiting
-  claim if @passes_over(at, named) { result == 0 }
+  claim if @passes_over(at, diverted_to) { result == 0 }
 
   reach = @reaches[at]
-  if @is_shut(at, named) { return 0 }
-  if not named.has(at) { return reach.share_of(waiting) }
+  if @is_shut(at, diverted_to) { return 0 }
+  if not diverted_to.has(at) { return reach.share_of(waiting) }
 
   var whole = reach.part
-  for other in named {
+  for other in diverted_to {
     if other > at and @reaches[other].upstream == reach.upstream { whole += @reaches[other].part }
   }
 

@@ -31,8 +31,8 @@ pub fn findings(village: Village, before: Week?, week: Week) -> List<Finding> {
     layout,
     before,
     week,
-    named_before: before?.rotation.named_by_hour(village.farms),
-    named: week.rotation.named_by_hour(village.farms),
+    diverted_to_before: before?.rotation.diverted_to_by_hour(village.farms),
+    diverted_to: week.rotation.diverted_to_by_hour(village.farms),
   }
 
   var found = List<Finding>(), carried_over = List<Finding>()
@@ -77,9 +77,9 @@ type Records {
   layout: read Layout,
   before: read Week?,
   week: read Week,
-  // The reaches that diversions name, in each hour of those two weeks.
-  named_before: List<List<Size>>?,
-  named: List<List<Size>>,
+  // The reaches that diversions feed, in each hour of those two weeks.
+  diverted_to_before: List<List<Size>>?,
+  diverted_to: List<List<Size>>,
 }
 
 fn Records.judge(self, gauge: Gauge, stretch: [Size], until: Int) -> Finding {
@@ -112,7 +112,7 @@ fn Records.was_diverted_from(self, farm: Size, arrival: Int) -> Bool {
   loop {
     reach = @layout.reaches[at]
     hour -= reach.hours
-    if @layout.is_shut(at, @named_at(hour)) { return true }
+    if @layout.is_shut(at, @diverted_to_in(hour)) { return true }
     at = reach.upstream else return false
   }
 }
@@ -139,13 +139,13 @@ fn Records.hours_along(self, stretch: [Size]) -> Int {
 // What reaches the end of reach `at`, of the water that came to its fork in `hour`.
 fn Records.carried(self, at: Size, at_fork: Flow, hour: Int) -> Flow {
   reach = @layout.reaches[at]
-  named = @named_at(hour)
+  diverted_to = @diverted_to_in(hour)
   var left = at_fork
   for earlier, other in @layout.reaches[..at] {
-    if other.upstream == reach.upstream { left -= @layout.share_of(earlier, left, named) }
+    if other.upstream == reach.upstream { left -= @layout.share_of(earlier, left, diverted_to) }
   }
 
-  var water = reach.holds(@layout.share_of(at, left, named), @most_silt(hour))
+  var water = reach.holds(@layout.share_of(at, left, diverted_to), @most_silt(hour))
   for now in hour..hour + reach.hours { water = reach.after_an_hour(water, @most_silt(now)) }
 
   water
@@ -171,9 +171,9 @@ fn Records.had_turn(self, farm: Size, hour: Int) -> Bool? {
   )
 }
 
-fn Records.named_at(self, hour: Int) -> [Size] {
-  if hour >= 0 { return @named[hour] }
-  (@named_before else return [])[hours_per_week + hour]
+fn Records.diverted_to_in(self, hour: Int) -> [Size] {
+  if hour >= 0 { return @diverted_to[hour] }
+  (@diverted_to_before else return [])[hours_per_week + hour]
 }
 
 fn Records.week_of(self, hour: Int) -> read Week? {

@@ -63,32 +63,34 @@ pub spec fn Rotation.diverts_from(self, farm: Farm, farms: [Farm], hour: Int) ->
   }
 }
 
-// The reaches that diversions name in this hour, each once.
-pub fn Rotation.named_at(self, farms: [Farm], hour: Hour) -> List<Size> {
+// The reaches that diversions feed in this hour, each once.
+pub fn Rotation.diverted_to_in(self, farms: [Farm], hour: Hour) -> List<Size> {
   claim every at in result { at < farms.size }
   claim every at, farm in farms { result.has(at) == @diverts_toward(farm.name, hour) }
 
-  var named = List<Size>()
+  var diverted_to = List<Size>()
   for at, farm in farms {
-    if @diversions.any(it => it.from <= hour < it.to and it.toward == farm.name) { named.push(at) }
+    if @diversions.any(it => it.from <= hour < it.to and it.toward == farm.name) {
+      diverted_to.push(at)
+    }
   }
 
-  named
+  diverted_to
 }
 
 // The same for each hour of the week, which is much quicker than asking about them one by one.
-pub fn Rotation.named_by_hour(self, farms: [Farm]) -> List<List<Size>> {
-  var named = List.filled(hours_per_week, List<Size>())
+pub fn Rotation.diverted_to_by_hour(self, farms: [Farm]) -> List<List<Size>> {
+  var diverted_to = List.filled(hours_per_week, List<Size>())
   for at, farm in farms {
     for diversion in @diversions {
       if diversion.toward != farm.name { continue }
       for hour in diversion.from..diversion.to {
-        if named[hour].last() != at { named[hour].push(at) }
+        if diverted_to[hour].last() != at { diverted_to[hour].push(at) }
       }
     }
   }
 
-  named
+  diverted_to
 }
 
 // The rotation that a village starts with. It spreads the reservoir evenly over the season, and

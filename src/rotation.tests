@@ -32,8 +32,8 @@ test "a branch is named once in each hour of its diversions" (drawn: List<(u8, u
   })
 
   rotation = Rotation { releases: [], turns: [], diversions }
-  expect rotation.named_by_hour(farms)
-    == List.filled_by(168, hour => rotation.named_at(farms, hour))
+  expect rotation.diverted_to_by_hour(farms)
+    == List.filled_by(168, hour => rotation.diverted_to_in(farms, hour))
 }
 
 test "if the customary turns are kept, every farm has one and no water runs off" (

@@ -72,14 +72,14 @@ fn Game.run_hour(edit self) {
 
   hour = @board.hour()
   openings = @holdings.map(holding => holding.opening_at(hour))
-  named = @board.rotation.named_at(@board.village.farms, hour)
+  diverted_to = @board.rotation.diverted_to_in(@board.village.farms, hour)
   prove every at, farm in @board.village.farms {
     if @board.rotation.diverts_from(farm, @board.village.farms, hour) {
-      @canal.layout.passes_over(at, named)
+      @canal.layout.passes_over(at, diverted_to)
     }
   }
 
-  gates = @canal.flow(@board.next_release(), openings, named)
+  gates = @canal.flow(@board.next_release(), openings, diverted_to)
   for farm, edit holding in @holdings { holding.pass_hour(gates[farm].taken) }
 
   @board.record_hour(gates)
