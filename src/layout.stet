@@ -21,20 +21,20 @@ pub data Reach {
   hours: ReachHours,
   seepage: Seepage,
   capacity: Flow,
-  // At a fork, the branches take their water in order. Each takes `part / whole` of what the
-  // earlier ones left, which gives each a share by the number of farms that it serves.
-  part: Int,
-  whole: Int,
-} where 0 <= hours_above <= 6 * max_farms, 1 <= part <= whole <= 1 << 32
+  farms_served: Int,  // Its own farm, and all of those below it.
+  // At a fork, the branches take their water in order. This counts the farms that share what the
+  // earlier ones have left: those that this branch serves, and those that the later ones do.
+  farms_sharing: Int,
+} where 0 <= hours_above <= 6 * max_farms, 1 <= farms_served <= farms_sharing <= 1 << 32
+
+// Saved games have these two under their earlier names.
+pub Reach is store.Row {
+  farms_served as "part"
+  farms_sharing as "whole"
+}
 
 // How long water takes from the dam to the gate at the end of this reach.
 pub fn Reach.travel_hours(self) -> Int { @hours_above + @hours }
-
-pub fn Reach.share_of(self, waiting: Flow) -> Flow {
-  claim result <= waiting
-
-  waiting * @part / @whole
-}
 
 // The part of `inflow` that stays within the banks. A choked reach holds half as much.
 pub fn Reach.holds(self, inflow: Flow, silt: Silt) -> Flow {
@@ -89,16 +89,31 @@ pub fn Layout.share_of(self, at: Size, waiting: Flow, diverted_to: [Size]) -> Fl
   claim result <= waiting
   claim if @passes_over(at, diverted_to) { result == 0 }
 
-  reach = @reaches[at]
   if @is_shut(at, diverted_to) { return 0 }
-  if not diverted_to.has(at) { return reach.share_of(waiting) }
 
-  var whole = reach.part
-  for other in diverted_to {
-    if other > at and @reaches[other].upstream == reach.upstream { whole += @reaches[other].part }
+  reach = @reaches[at]
+  sharing = if diverted_to.has(at) {
+    @farms_sharing_diversion(at, diverted_to)
+  } else {
+    reach.farms_sharing
   }
 
-  Reach { ..reach, whole }.share_of(waiting)
+  waiting * reach.farms_served / sharing
+}
+
+// Like a reach's `farms_sharing`, but of the later branches it counts just those that are fed.
+fn Layout.farms_sharing_diversion(self, at: Size, diverted_to: [Size]) -> Int {
+  claim result >= @reaches[at].farms_served
+
+  reach = @reaches[at]
+  var farms = reach.farms_served
+  for other in diverted_to {
+    if other > at and @reaches[other].upstream == reach.upstream {
+      farms += @reaches[other].farms_served
+    }
+  }
+
+  farms
 }
 
 // The reach is as long and as leaky as the facilitator said, and starts where she said.
@@ -135,8 +150,8 @@ pub fn Layout.new(village: Village) -> Layout {
       hours: farm.hours,
       seepage: farm.seepage,
       capacity: capacity_per_farm * farms.size,
-      part: served[at],
-      whole: served_from(farms, served, at),
+      farms_served: served[at],
+      farms_sharing: served_from(farms, served, at),
     })
   }
 

@@ -13,11 +13,11 @@ test "a fork shares water by the farms on each branch" {
     Farm { name: "c" },
     Farm { name: "b2", below: "b" },
   ]
-  reaches = Layout(Setup { name: "Three ways", farms }.village()).reaches
-  expect reaches[0].share_of(4_000) == 1_000
-  expect reaches[1].share_of(3_000) == 2_000
-  expect reaches[2].share_of(1_000) == 1_000
-  expect reaches[3].share_of(777) == 777
+  layout = Layout(Setup { name: "Three ways", farms }.village())
+  expect layout.share_of(0, 4_000, []) == 1_000
+  expect layout.share_of(1, 3_000, []) == 2_000
+  expect layout.share_of(2, 1_000, []) == 1_000
+  expect layout.share_of(3, 777, []) == 777
 }
 
 test "a diverted fork shares water among just its named branches, and leaves other forks alone" {

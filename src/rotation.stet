@@ -102,7 +102,7 @@ pub fn customary(village: Village) -> Rotation {
   var ends = List<Int>()  // When the last of each farm's share leaves the dam.
   for at, reach in reaches {
     start = if reach.upstream is some(above) { ends[above] } else { 0 }
-    hours = (hours_per_week - start) / reach.part
+    hours = (hours_per_week - start) / reach.farms_served
     ends.push(start + hours)
     turns.append(turns_from(village.farms[at].name, start + reach.travel_hours(), hours))
   }
