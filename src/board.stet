@@ -50,6 +50,9 @@ pub fn Board.week_number(self) -> Weeks {
   if @phase is :meeting { @weeks.size + 1 } else { @weeks.size }
 }
 
+// Weeks are numbered from 1, and each has a record from when its meeting closes.
+pub fn Board.record_of(self, week: Int) -> read Week? { @weeks.get(week - 1) }
+
 // How many of this week's hours have been run.
 pub fn Board.hour(self) -> Hour {
   if @phase is :meeting { 0 } else { @weeks[@weeks.size - 1].released.size }

@@ -60,7 +60,7 @@ test "the named branches share the stream by their farms, however often they're 
 
 // East's, and then West's.
 fn findings(game: Game, week: Int) -> List<Finding> {
-  report.findings(game.board.village, game.board.weeks.get(week - 2), game.board.weeks[week - 1])
+  report.findings(game.board.village, game.board.record_of(week - 1), game.board.weeks[week - 1])
 }
 
 test "water that's diverted away from a gauge isn't judged" {

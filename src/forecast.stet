@@ -2,10 +2,11 @@
 // from what's on the board, so it gives away nothing about the real one.
 import json { Json }
 import ./board { Board }
-import ./canal { Canal, Percent }
+import ./canal { AtGate, Canal, Percent }
 import ./layout { Flow, Layout }
-import ./rotation { hours_per_week, Rotation }
-import ./village { Name }
+import ./rotation { Hour, hours_per_week, Rotation }
+import ./village { Name, Village }
+import ./week { Week }
 
 // `liters` is of this week's release, whenever that arrives. `from_last_week_liters` is what she
 // gets this week of last week's.
@@ -20,50 +21,23 @@ pub data Forecast is Json {
   farms: List<Share>,
 }
 
-// Follows this week's whole release until it has left the canal or the season ends, with the turns
-// and diversions repeating. It supposes that nobody has cleared any silt.
+// It supposes that nobody has cleared any silt. Each hour's water travels apart from the rest, so
+// this week's and last week's can each be followed by itself.
 pub fn of(board: Board, rotation: Rotation) -> Forecast {
-  var canal = empty_canal(board, board.week_number())
-  openings = openings_by_hour(board, rotation)
-  diverted_to = rotation.diverted_to_by_hour(board.village.farms)
-  var reservoir = reservoir_at_meeting(board)
-  var farms = board.village.farms.map(farm => {
-    Share { farm: farm.name, liters: 0, from_last_week_liters: 0 }
-  })
-
-  // Each hour's water travels apart from the rest, so last week's can be followed by itself.
-  var leftover = canal_at_meeting(board)
-  for hour in 0..hours_per_week {
-    if leftover.liters_in_transit() == 0 { break }
-    for at, gate in leftover.flow(0, openings[hour], diverted_to[hour]) {
-      farms[at].from_last_week_liters += gate.taken
-    }
-  }
-
-  weeks = if board.week_number() == board.village.weeks { 1 } else { 2 }
-  for elapsed in 0..weeks * hours_per_week {
-    if elapsed == hours_per_week { canal.settle_silt() }
-
-    hour = elapsed % hours_per_week
-    release: Flow = if elapsed < hours_per_week {
-      min(rotation.release_at(hour), reservoir)
-    } else {
-      0
-    }
-
-    reservoir -= release
-    for at, gate in canal.flow(release, openings[hour], diverted_to[hour]) {
-      farms[at].liters += gate.taken
-    }
-  }
-
+  schedule = Schedule(board, rotation)
+  (liters, canal) = follow_this_weeks_water(board, rotation, schedule)
+  from_last_week = follow_last_weeks_water(board, schedule)
   Forecast {
     released_liters: canal.releases.sum(),
     delivered_liters: canal.delivered,
     lost_liters: canal.lost,
     spilled_liters: canal.spilled,
     in_canal_liters: canal.liters_in_transit(),
-    farms,
+    farms: List.filled_by(liters.size, at => Share {
+      farm: board.village.farms[at].name,
+      liters: liters[at],
+      from_last_week_liters: from_last_week[at],
+    }),
   }
 }
 
@@ -73,40 +47,87 @@ pub fn try_out(board: Board, rotation: Rotation) -> Forecast {
   of(board, rotation)
 }
 
-// It has the silt that this week would have if none had ever been cleared.
-fn empty_canal(board: Board, week: Int) -> Canal {
-  var canal = Canal(Layout(board.village))
-  for _ in 1..week { canal.settle_silt() }
+// How a rotation sets the gates and the forks in each hour of the week, if turns are kept.
+type Schedule { openings: List<List<Percent>>, diverted_to: List<List<Size>> }
 
-  canal
-}
-
-// The canal as last week would have left it, if turns were kept. Water crosses it in less than a
-// week, so none is older than that.
-fn canal_at_meeting(board: Board) -> Canal {
-  last_week = board.weeks.get(board.week_number() - 2) else return empty_canal(board, 1)
-  var canal = empty_canal(board, last_week.number)
-  openings = openings_by_hour(board, last_week.rotation)
-  diverted_to = last_week.rotation.diverted_to_by_hour(board.village.farms)
-  for hour, release in last_week.released {
-    _ = canal.flow(release, openings[hour], diverted_to[hour])
-  }
-
-  canal.settle_silt()
-  canal
-}
-
-fn reservoir_at_meeting(board: Board) -> Int {
-  board.reservoir + (board.weeks.get(board.week_number() - 1)?.released.sum() else 0)
-}
-
-// For each hour of the week, how far each gate is open.
-fn openings_by_hour(board: Board, rotation: Rotation) -> List<List<Percent>> {
+fn Schedule.new(board: Board, rotation: Rotation) -> Schedule {
   var openings = List.filled(hours_per_week, List<Percent>.filled(board.village.farms.size, 0))
   for turn in rotation.turns {
     farm = board.farm_named(turn.farm)
     for hour in turn.from..turn.to { openings[hour][farm] = 100 }
   }
 
-  openings
+  Schedule { openings, diverted_to: rotation.diverted_to_by_hour(board.village.farms) }
+}
+
+fn Schedule.run_hour(self, edit canal: Canal, hour: Hour, release: Flow) -> List<AtGate> {
+  canal.flow(release, @openings[hour], @diverted_to[hour])
+}
+
+// Follows the week's whole release until it has left the canal or the season ends, with the
+// schedule repeating next week. Returns each farm's liters, and the canal with its accounts.
+fn follow_this_weeks_water(
+  board: Board,
+  rotation: Rotation,
+  schedule: Schedule,
+) -> (List<Int>, Canal) {
+  var liters = List.filled(board.village.farms.size, 0)
+  var canal = dry_canal(board.village, board.week_number())
+  var reservoir = reservoir_at_meeting(board)
+  for hour in 0..hours_per_week {
+    release: Flow = min(rotation.release_at(hour), reservoir)
+    reservoir -= release
+    add_taken(edit liters, schedule.run_hour(edit canal, hour, release))
+  }
+
+  if board.week_number() < board.village.weeks {
+    canal.settle_silt()
+    drain(edit canal, schedule, edit liters)
+  }
+
+  (liters, canal)
+}
+
+// Returns each farm's liters of the water that last week left in the canal.
+fn follow_last_weeks_water(board: Board, schedule: Schedule) -> List<Int> {
+  var liters = List.filled(board.village.farms.size, 0)
+  last_week = board.record_of(board.week_number() - 1) else return liters
+  var canal = canal_after(board, last_week)
+  drain(edit canal, schedule, edit liters)
+  liters
+}
+
+// The canal as the given week would have left it, if turns were kept. It can start dry, since water
+// crosses it in less than a week.
+fn canal_after(board: Board, week: Week) -> Canal {
+  schedule = Schedule(board, week.rotation)
+  var canal = dry_canal(board.village, week.number)
+  for hour, release in week.released { _ = schedule.run_hour(edit canal, hour, release) }
+
+  canal.settle_silt()
+  canal
+}
+
+// Runs a week with the dam shut, and adds what each farm takes to her `liters`.
+fn drain(edit canal: Canal, schedule: Schedule, edit liters: List<Int>) {
+  for hour in 0..hours_per_week {
+    if canal.liters_in_transit() == 0 { break }
+    add_taken(edit liters, schedule.run_hour(edit canal, hour, 0))
+  }
+}
+
+fn add_taken(edit liters: List<Int>, gates: [AtGate]) {
+  for farm, gate in gates { liters[farm] += gate.taken }
+}
+
+// It has no water, and the silt that it would have in the given week if none had been cleared.
+fn dry_canal(village: Village, week: Int) -> Canal {
+  var canal = Canal(Layout(village))
+  for _ in 1..week { canal.settle_silt() }
+
+  canal
+}
+
+fn reservoir_at_meeting(board: Board) -> Int {
+  board.reservoir + (board.record_of(board.week_number())?.released.sum() else 0)
 }

@@ -153,7 +153,8 @@ fn Records.carried(self, at: Size, at_fork: Flow, hour: Int) -> Flow {
 
 // Silt settles between weeks, so water that's on its way then meets less of it at first.
 fn Records.most_silt(self, hour: Int) -> Silt {
-  uncleared_silt(if hour < 0 { @week.number - 2 } else { @week.number - 1 })
+  weeks_over = @week.number - 1
+  uncleared_silt(if hour < 0 { weeks_over - 1 } else { weeks_over })
 }
 
 // The reading of the gauge at `farm`, or if that's none, the dam's release.

@@ -109,7 +109,7 @@ pub fn week_report(board: Board, number: Int) -> WeekReport {
     meeting: week.minutes,
     rotation: week.rotation,
     released_liters: week.released.sum(),
-    findings: report.findings(board.village, board.weeks.get(number - 2), week),
+    findings: report.findings(board.village, board.record_of(number - 1), week),
     released_by_hour: week.released,
     gauges: week.gauges.map(gauge => {
       GaugeView { farm: board.village.farms[gauge.farm].name, liters_by_hour: gauge.readings }
