@@ -1,8 +1,8 @@
-import ./helpers { usual_village }
+import ./helpers { dry_week, mill_first, usual_village }
 import ./rotation { Turn }
 import ./village { Setup }
 
-const dry_week = Rotation { releases: [], turns: [] }
+const stray = Rotation { releases: [], turns: [Turn { farm: "Nowhere", from: 0, to: 1 }] }
 
 fn Board.run_week(edit self) {
   for _ in 0..hours_per_week { @record_hour([AtGate { arrived: 0, taken: 0 }; 6]) }
@@ -45,8 +45,6 @@ test "each author has two proposals a meeting" {
   expect board.propose(1, "Mill", dry_week).number == 3
 }
 
-const mill_first = Rotation { releases: [], turns: [Turn { farm: "Mill", from: 0, to: 1 }] }
-
 test "a correction replaces one proposal's rotation, and isn't a proposal itself" {
   var board = Board(usual_village())
   for author in ["Mill", "Fork"] { _ = board.propose(1, author, dry_week) }
@@ -72,7 +70,6 @@ test "a correction is refused for its time, number, author or rotation, in that 
   var board = Board(Setup { name: "Short", weeks: 1 }.village())
   _ = board.propose(1, "Mill", dry_week)
   before = copy board
-  stray = Rotation { releases: [], turns: [Turn { farm: "Nowhere", from: 0, to: 1 }] }
   expect board.correct(2, none, 9, stray) fails Refusal.wrong_week
   expect board.correct(1, none, each(-1, 0, 2), stray) fails Refusal.unknown_proposal
   expect board.correct(1, none, 1, stray) fails Refusal.not_your_proposal
@@ -88,7 +85,6 @@ test "a correction is refused for its time, number, author or rotation, in that 
 
 test "proposals and ballots name only what exists" {
   var board = Board(usual_village())
-  stray = Rotation { releases: [], turns: [Turn { farm: "Nowhere", from: 0, to: 1 }] }
   expect board.propose(1, none, stray) fails Refusal.unknown_farm
   expect board.check_ballot(1, Ballot { proposal: 1 }) fails Refusal.unknown_proposal
   expect board.check_ballot(1, Ballot { gauges: ["Nowhere"] }) fails Refusal.unknown_farm

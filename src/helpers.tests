@@ -1,8 +1,13 @@
+// What the tests of the model share. The scenes have their own helpers, in src/scenes/.
+import ./rotation { Rotation, Turn }
 import ./village { Farm, ReachHours, Seepage, Setup, Village }
 
 // Headgate, then Fork. Below that, one branch has Mill and Sandy End, and the other has Acacia and
 // Last Ditch.
 pub fn usual_village() -> Village { Setup { name: "Dryford" }.village() }
+
+pub const dry_week = Rotation { releases: [], turns: [] }
+pub const mill_first = Rotation { releases: [], turns: [Turn { farm: "Mill", from: 0, to: 1 }] }
 
 // A farm for a generated village. `up` counts back through the farms before it, and then the dam.
 pub data DrawnFarm { up: u8, hours: ReachHours, seepage: Seepage }

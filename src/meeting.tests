@@ -1,6 +1,7 @@
+import ./helpers { dry_week }
+
 fn adopted(votes: [Int], players: Size) -> Int? {
-  rotation = Rotation { releases: [], turns: [] }
-  proposals = [1, 2].map(number => Proposal { number, author: none, rotation })
+  proposals = [1, 2].map(number => Proposal { number, author: none, rotation: dry_week })
   decide(votes.map(number => Ballot { proposal: number }), players, proposals, [], 0).adopted
 }
 

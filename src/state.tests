@@ -1,7 +1,7 @@
 // These tests break each rule in `State.rules` on purpose. The routes never do, so nothing else
 // would notice if a rule were weakened or removed.
 import ./game { Move }
-import ./helpers { usual_village }
+import ./helpers { dry_week, mill_first, usual_village }
 import ./meeting { Ballot }
 import ./refusal { Refusal }
 import ./rotation { Rotation, Turn }
@@ -19,16 +19,52 @@ fn seat(edit state: State, id: Str, member: Str, code: Str) {
   _ = state.rooms.update(id, room => room.take_seat(member, code)) catch _ { panic("no seat") }
 }
 
-// Returns whether the rules let `user_id` make this edit, when Fay runs the game "g" and Ann plays
-// it.
-fn is_allowed(user_id: Str, make_edit: fn(edit State)) -> Bool {
-  var before = State {}
-  before.rooms.insert("g", new_room("fay"))
-  seat(edit before, "g", "ann", "fay 0")
+fn game_in(state: State) -> Room { state.rooms.get("g") else panic("no game") }
+
+fn change_game(edit state: State, act: fn(edit Room) fails Refusal) {
+  _ = state.rooms.update("g", room => act(edit room) catch _ { panic("the move was refused") })
+}
+
+// Fay runs the game "g", and Ann plays it.
+fn usual_state() -> State {
+  var state = State {}
+  state.rooms.insert("g", new_room("fay"))
+  seat(edit state, "g", "ann", "fay 0")
+  state
+}
+
+// Bo plays it too, and `author` has made a proposal.
+fn with_proposal(author: Str, rotation: Rotation = dry_week) -> State {
+  var state = usual_state()
+  seat(edit state, "g", "bo", "fay 1")
+  change_game(edit state, room => { _ = room.propose(author, 1, rotation) })
+  state
+}
+
+// Returns whether the rules let `user_id` make this edit. Every test asks them through here.
+fn is_allowed(user_id: Str, before: State = usual_state(), make_edit: fn(edit State)) -> Bool {
   var after = copy before, tx = saved_state.fake_tx(user_id, Moment.epoch())
   make_edit(edit after)
   saved_state.run_rules(before, after, edit tx)
   tx.broken_rule is none
+}
+
+// The edit saves `room` as the game "g".
+fn may_save(user_id: Str, before: State, room: Room) -> Bool {
+  is_allowed(user_id, before, state => state.rooms.put("g", room))
+}
+
+// The edit saves the game as it was before `act`, at this hour of its first week.
+fn may_undo(user_id: Str, hour: Int, act: fn(edit Room) fails Refusal) -> Bool {
+  var state = usual_state()
+  change_game(edit state, room => {
+    room.close_meeting("fay", 1, [])
+    room.run("fay", 1, hour)
+  })
+
+  stale = game_in(state)
+  change_game(edit state, act)
+  may_save(user_id, state, stale)
 }
 
 test "a game's facilitator is whoever created it" {
@@ -41,29 +77,6 @@ test "only its people change a game, and only its facilitator deletes it" {
   expect not is_allowed("cy", state => seat(edit state, "g", "bo", "fay 1"))
   expect is_allowed("fay", state => state.rooms.remove("g"))
   expect not is_allowed("ann", state => state.rooms.remove("g"))
-}
-
-fn change_game(edit state: State, act: fn(edit Room) fails Refusal) {
-  _ = state.rooms.update("g", room => act(edit room) catch _ { panic("the move was refused") })
-}
-
-// Returns whether the rules let `user_id` save the game as it was before `act`, at this hour of its
-// first week.
-fn may_undo(user_id: Str, hour: Int, act: fn(edit Room) fails Refusal) -> Bool {
-  var stale = State {}
-  stale.rooms.insert("g", new_room("fay"))
-  seat(edit stale, "g", "ann", "fay 0")
-  change_game(edit stale, room => {
-    room.close_meeting("fay", 1, [])
-    room.run("fay", 1, hour)
-  })
-
-  var current = copy stale, tx = saved_state.fake_tx(user_id, Moment.epoch())
-  change_game(edit current, act)
-  var after = copy current
-  after.rooms.put("g", stale.rooms.get("g") else panic("no game"))
-  saved_state.run_rules(current, after, edit tx)
-  tx.broken_rule is none
 }
 
 test "nobody changes or undoes another farmer's move" {
@@ -113,39 +126,11 @@ test "the fund doesn't change without a meeting" {
 }
 
 test "a proposal isn't lost while its meeting is open" {
-  var current = State {}, tx = saved_state.fake_tx("fay", Moment.epoch())
+  var current = State {}
   current.rooms.insert("g", new_room("fay"))
-  change_game(edit current, room => {
-    _ = room.propose("fay", 1, Rotation { releases: [], turns: [] })
-  })
-
-  var after = copy current
-  after.rooms.put("g", new_room("fay"))
-  saved_state.run_rules(current, after, edit tx)
-  expect tx.broken_rule is not none
+  change_game(edit current, room => { _ = room.propose("fay", 1, dry_week) })
+  expect not may_save("fay", current, new_room("fay"))
 }
-
-const dry_week = Rotation { releases: [], turns: [] }
-const mill_first = Rotation { releases: [], turns: [Turn { farm: "Mill", from: 0, to: 1 }] }
-
-// Fay runs the game "g", which Ann and Bo play, and `author` has made a proposal.
-fn with_proposal(author: Str, rotation: Rotation = dry_week) -> State {
-  var state = State {}
-  state.rooms.insert("g", new_room("fay"))
-  seat(edit state, "g", "ann", "fay 0")
-  seat(edit state, "g", "bo", "fay 1")
-  change_game(edit state, room => { _ = room.propose(author, 1, rotation) })
-  state
-}
-
-fn may_save(user_id: Str, before: State, room: Room) -> Bool {
-  var after = copy before, tx = saved_state.fake_tx(user_id, Moment.epoch())
-  after.rooms.put("g", room)
-  saved_state.run_rules(before, after, edit tx)
-  tx.broken_rule is none
-}
-
-fn game_in(state: State) -> Room { state.rooms.get("g") else panic("no game") }
 
 test "nobody but its author changes a proposal" {
   (author, user_id) = (each("fay", "ann"), each("fay", "ann", "bo", "cy"))
