@@ -1,6 +1,7 @@
+import ./helpers { usual_village }
 import ./village { Farm, Setup }
 
-fn usual_canal() -> Canal { Canal(Layout(Setup { name: "Dryford" }.village())) }
+fn usual_canal() -> Canal { Canal(Layout(usual_village())) }
 
 // Two farms in a row, each an hour below the last.
 fn short_canal() -> Canal {

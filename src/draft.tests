@@ -55,7 +55,9 @@ fn way_to(village: Village, name: Str) -> List<Farm> {
   if farm.below is some(above) { way_to(village, above) + [farm] } else { [farm] }
 }
 
-// Checks a draft against the ticket's words, hour by hour, and then plays three weeks under it.
+// Follows each hour's water from the dam to the farm whose slot it is. The draft has to divert each
+// fork as that water passes, give her a turn when it arrives, and have nothing else. Then this
+// plays three weeks under it.
 fn expect_whole_stream_in_turn(village: Village, plan: Plan) {
   var game = Game(village)
   rotation = rotation_for(game.board, plan)

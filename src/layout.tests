@@ -1,6 +1,7 @@
+import ./helpers { usual_village }
 import ./village { Setup }
 
-fn usual_reaches() -> List<Reach> { Layout(Setup { name: "Dryford" }.village()).reaches }
+fn usual_reaches() -> List<Reach> { Layout(usual_village()).reaches }
 
 test "travel time adds up along each branch" {
   expect usual_reaches().map(reach => reach.travel_hours()) == [2, 5, 8, 13, 9, 15]

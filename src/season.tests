@@ -93,6 +93,11 @@ fn play_season(farms: DrawnFarms, weeks: DrawnWeeks) -> Season {
   Season { board: game.board, received }
 }
 
+// The same meetings, but nobody breaks a turn or clears any silt.
+fn play_honestly(farms: DrawnFarms, weeks: DrawnWeeks) -> Season {
+  play_season(farms, weeks.map(week => DrawnWeek { ..week, thefts: [], clearing: none }))
+}
+
 fn Season.travel_hours(self, name: Str) -> Int {
   farm = @board.village.farms[@board.farm_named(name)]
   farm.hours + if farm.below is some(above) { @travel_hours(above) } else { 0 }
@@ -211,7 +216,7 @@ fn with_one_thief(weeks: DrawnWeeks, thief: u8, leak: Percent) -> DrawnWeeks {
 // What the gauges can show is found by playing the season again with no theft, so this doesn't
 // share the report's arithmetic.
 fn expect_theft_reported(farms: DrawnFarms, weeks: DrawnWeeks, thief: u8, leak: Percent) -> Season {
-  honest = play_season(farms, weeks.map(week => DrawnWeek { ..week, thefts: [], clearing: none }))
+  honest = play_honestly(farms, weeks)
   robbed = play_season(farms, with_one_thief(weeks, thief, leak))
   for at, week in robbed.board.weeks {
     findings = robbed.findings(at)
@@ -356,7 +361,7 @@ test "a farm with no gauge below it leaves no trace on the board, whatever it ta
   cleared: u8,
 ) {
   set_time_limit(120s)
-  honest = play_season(farms, weeks.map(week => DrawnWeek { ..week, thefts: [], clearing: none }))
+  honest = play_honestly(farms, weeks)
   village = honest.board.village
   gauged = honest.board.weeks[weeks.size - 1].gauges.map(gauge => village.farms[gauge.farm].name)
   if gauged.any(name => honest.is_above(name_of(village, thief), name)) { return }
@@ -475,7 +480,7 @@ test "whenever it's read, a forecast has what honest farms get of last week's re
 test "no theft or clearing changes a forecast" (farms: DrawnFarms, weeks: DrawnWeeks) {
   set_time_limit(120s)
   plan = with_steady_release(weeks)
-  honest = play_season(farms, plan.map(week => DrawnWeek { ..week, thefts: [], clearing: none }))
+  honest = play_honestly(farms, plan)
   board = play_season(farms, plan).board
   expect forecast.of(board, board.rotation) == forecast.of(honest.board, honest.board.rotation)
 }
